@@ -1,0 +1,20 @@
+# Notes
+
+## Open questions
+- **What is "the plain escaped list"?** It could be `a,b` or `{a,b}`. The package takes the shorter,
+  `a,b`, so that the promise holds on both readings. A comma outside braces therefore separates
+  names, as in a host list, where a shell would keep it as text.
+- **How are no names, and the empty name alone, written?** Both would be an empty list. The empty
+  expression has no names, and `{}` is the escaped form of the empty name when it's alone.
+- **Does "compact" mean shortest?** It's taken to mean short and easy to read, so words and numbers
+  are mostly kept whole, even where cutting one would save a byte.
+
+## Rules that must always hold
+1. Expanding what I folded gives me exactly my names, each once, with none added or lost.
+2. Leading zeros matter: 7 and 07 are never merged.
+3. The same names give the same expression, in whatever order and however often I pass them.
+4. The expression is never longer than the plain escaped list.
+5. A complete grid of names comes back as one product, like `rack{1..4}-node{01..16}`.
+6. The count is exactly how many names would be listed, and neither counting nor listing builds
+   them all at once.
+7. A malformed expression is refused, with the place of the mistake, before any name is listed.
