@@ -1,0 +1,77 @@
+// A range of numbers or letters, such as the `01..16` in `node{01..16}`.
+
+// Any number of up to 18 digits fits in an Int, and so does the distance between two of them.
+pub const max_digits = 18
+const max_number = 999_999_999_999_999_999
+
+pub type Number = Int where -max_number <= it <= max_number
+pub type Step = Int where 1 <= it <= max_number
+
+// How a value is written: as digits, with zeros in front up to a width, or as an ASCII letter.
+pub type Style = digits(Size) | letter
+
+// The values go from `first` toward `last`, which may be up or down, and don't pass it.
+pub data Range { first: Number, last: Number, step: Step, style: Style }
+  where style is :digits(_) or (0 <= first < 128 and 0 <= last < 128)
+
+pub type RangeError = not_a_range | zero_step | number_too_large
+
+// Reads what's between a range's braces: two numbers or two letters, and then perhaps a step.
+pub fn Range.parse(text: Str) -> Range fails RangeError {
+  (first, last, step) = match text.split_text("..") {
+    [from, to] => (from, to, 1)
+    [from, to, by] => (from, to, parse_number(by).abs())
+    else => fail :not_a_range
+  }
+
+  if step == 0 { fail :zero_step }
+  if are_letters_of_one_case(first, last) {
+    return Range { first: first[0], last: last[0], step, style: :letter }
+  }
+
+  width = if is_padded(first) or is_padded(last) { max(first.size, last.size) } else { 0 }
+  Range { first: parse_number(first), last: parse_number(last), step, style: :digits(width) }
+}
+
+fn parse_number(text: Str) -> Number fails RangeError {
+  digits = text.trim_prefix("-")
+  if digits.is_empty() or not digits.bytes.all(byte => byte.is_digit()) { fail :not_a_range }
+  number = text.to_int() else fail :number_too_large
+  Number.of(number) else fail :number_too_large
+}
+
+// Between the two cases lies punctuation, which nobody who writes `A..z` is asking for.
+fn are_letters_of_one_case(first: Str, last: Str) -> Bool {
+  first.size == 1
+    and last.size == 1
+    and (first[0], last[0]) is ('a'..='z', 'a'..='z') | ('A'..='Z', 'A'..='Z')
+}
+
+// Says whether a number is written with a leading zero, as 07 is and 0 isn't.
+pub fn is_padded(number: Str) -> Bool {
+  digits = number.trim_prefix("-")
+  digits.size > 1 and digits[0] == '0'
+}
+
+pub fn Range.size(self) -> Int {
+  // The last value doesn't pass the end, and one more would.
+  claim result >= 1
+  claim (result - 1) * @step <= (@last - @first).abs() < result * @step
+
+  (@last - @first).abs() / @step + 1
+}
+
+pub fn Range.value(self, index: Int) -> Number {
+  require 0 <= index < @size()
+  claim min(@first, @last) <= result <= max(@first, @last)
+  claim (result - @first).abs() == index * @step
+
+  if @first <= @last { @first + index * @step } else { @first - index * @step }
+}
+
+pub fn Style.write(self, value: Number, edit out: Text) {
+  match self {
+    :digits(width) => out.add_padded(value, width)
+    :letter => out.push(Ascii.of(value) else panic("a range of letters is in ASCII"))
+  }
+}
