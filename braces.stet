@@ -2,3 +2,16 @@
 // or lists the names in such an expression without building them all at once.
 
 pub module
+
+import big
+import ./src/counting
+import ./src/syntax
+
+pub type SyntaxError = syntax.SyntaxError
+pub type Problem = syntax.Problem
+
+// Returns how many names `expand` would list, without listing them. A short expression can have
+// more names than an Int can count, so use `to_u64()` on the result if you need a small number.
+pub fn count(expression: Str) -> big.Nat fails SyntaxError {
+  counting.count(syntax.tokenize(expression))
+}
