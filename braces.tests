@@ -15,3 +15,41 @@ test "a count is exact, however large" {
 }
 
 expect count(`{a,b`) fails SyntaxError { problem: :unclosed_brace, offset: 0 }
+
+fn listed(expression: Str) -> Text { expand(expression).list().join(" ") }
+
+test "the last choice changes fastest" {
+  expect listed(`r{1..2}-n{09..10}`) == "r1-n09 r1-n10 r2-n09 r2-n10"
+  expect listed(`{a,b{1,{x..y}},}!`) == "a! b1! bx! by! !"
+  expect listed(`web{3..1},db`) == "web3 web2 web1 db"
+  expect listed(`{a,a}`) == "a a"
+  expect listed(`\{é\,{ü,\\}\}`) == `{é,ü} {é,\}`
+}
+
+test "empty names are listed" {
+  expect expand("").list().is_empty()
+  expect expand(`{}`).list() == [""]
+  expect expand(",a,").list() == ["", "a", ""]
+}
+
+test "names are built only as they're asked for" {
+  var names = expand(`{1..999999999999999999}-{1..999999999999999999}`)
+  expect names.next() == "1-1"
+  expect names.next() == "1-2"
+}
+
+test "a finished iterator stays finished" {
+  var names = expand("a")
+  expect names.next() == "a"
+  expect names.next() is none and names.next() is none
+}
+
+test "groups nest to any depth" {
+  expression = `{a,`.repeat(20_000) + "b" + `}`.repeat(20_000)
+  expect count_text(expression) == "20001"
+  expect expand(expression).list() == List<Text>.filled(20_000, "a") + ["b"]
+}
+
+test "a mistake at the very end is found before any name is listed" {
+  expect expand(`a,b,c}`) fails SyntaxError { problem: :unopened_brace, offset: 5 }
+}
