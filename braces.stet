@@ -14,6 +14,35 @@ pub type Problem = syntax.Problem
 // An iterator of Texts.
 pub type Names = listing.Names
 
+// Returns an expression for exactly these names. Their order, and any repeats, make no difference.
+pub fn fold(names: [Str]) -> Text { fold_set(sorted_set(names)) }
+
+fn fold_set(names: [Str]) -> Text {
+  expression = syntax.plain_list(names)
+
+  // A wrong expression could send a command to the wrong machines, so none is returned unchecked.
+  if not expands_to(expression, names) { panic("a folded expression has exactly its names") }
+  expression
+}
+
+fn sorted_set(names: [Str]) -> List<Str> {
+  var set = names.sorted()
+  set.dedup()
+  set
+}
+
+fn expands_to(expression: Str, sorted_names: [Str]) -> Bool {
+  // Counting first keeps a wrong expression from being listed forever.
+  size = count(expression) catch _ { return false }
+  if size.to_u64() != u64(sorted_names.size) { return false }
+  listed = expand(expression).list().sorted() catch _ { return false }
+  listed.map(name => name[..]) == sorted_names
+}
+
+// Returns the name with a backslash before each brace, comma and backslash, so that it can be put
+// inside an expression of your own.
+pub fn escape(name: Str) -> Text { syntax.escape(name) }
+
 // Returns the expression's names, in the order that a shell gives them. Each is built only when you
 // ask for it. A name that the expression spells twice, as `{a,a}` does, is listed twice.
 pub fn expand(expression: Str) -> Names fails SyntaxError {

@@ -53,3 +53,15 @@ test "groups nest to any depth" {
 test "a mistake at the very end is found before any name is listed" {
   expect expand(`a,b,c}`) fails SyntaxError { problem: :unopened_brace, offset: 5 }
 }
+
+test "only the characters that mean something are escaped" {
+  expect escape(`a{b},c\d`) == `a\{b\}\,c\\d`
+  expect escape("1..3 é*") == "1..3 é*"
+}
+
+test "the check on a folded expression refuses a name that's added, lost, changed or repeated" {
+  expect expands_to(`b,a{1..2}`, ["a1", "a2", "b"])
+  wrong = each(`b,a{1..3}`, `a{1..2}`, `b,a{01..02}`, `b,b,a{1..2}`, "b,a1,a1", `b,a{1,2`)
+  expect not expands_to(wrong, ["a1", "a2", "b"])
+  expect not expands_to(`{1..999999999999999999}`, ["1"])
+}

@@ -1,5 +1,5 @@
-// Reads an expression into a flat list of tokens. Nothing recurses over groups, so they can nest to
-// any depth.
+// The syntax of expressions: how a name is escaped, and how an expression is read into a flat list
+// of tokens. Nothing recurses over groups, so they can nest to any depth.
 
 import scan
 import ./range { Range }
@@ -9,7 +9,23 @@ import ./range { Range }
 const special = ascii_set(`{},\`)
 
 // The empty expression has no names, so the empty name needs another spelling when it's alone.
-pub const lone_empty_name = `{}`
+const lone_empty_name = `{}`
+
+pub fn escape(name: Str) -> Text {
+  var escaped = ""
+  for character in name.chars {
+    if character is '{' | '}' | ',' | '\\' { escaped.push('\\') }
+    escaped.push_char(character)
+  }
+
+  escaped
+}
+
+// Returns the expression that spells out each name, with commas between them.
+pub fn plain_list(names: [Str]) -> Text {
+  if names is [""] { return lone_empty_name }
+  names.map(escape).join(",")
+}
 
 pub type Token = text(Text) | range(Range) | open | comma | close
 

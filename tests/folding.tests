@@ -1,0 +1,47 @@
+import braces { fold }
+import random
+import ./model
+
+fn plain_list_size(names: [Text]) -> Int {
+  if names is [""] { return 2 }
+  escapes = names.sum(name => name.bytes.count(byte => byte is '{' | '}' | ',' | '\\'))
+  names.join(",").size + escapes
+}
+
+// The model does the expanding, since `fold` has already checked itself against `expand`.
+fn expect_rules_hold(names: [Text]) {
+  expression = fold(names)
+  set = Set.of(names).keys().sorted()
+  expect model.names_in(expression).map(listed => listed.sorted()) == set
+  expect expression.size <= plain_list_size(set)
+
+  var shuffled = names + names[..names.size / 2], rng = random.new(u64(names.size))
+  rng.shuffle(edit shuffled)
+  expect fold(shuffled) == expression
+}
+
+test "names with nothing in common are listed plainly" {
+  expect fold(["mail", "db", "mail"]) == "db,mail"
+  expect fold(["solo"]) == "solo"
+  expect fold([`{1..3}`, `a,b\`]) == `a\,b\\,\{1..3\}`
+}
+
+test "no names and the empty name" {
+  expect fold([]) == ""
+  expect fold([""]) == `{}`
+  expect fold(["a", ""]) == ",a"
+}
+
+test "the rules hold for any names" (names: List<Text>) { expect_rules_hold(names) }
+
+test "the rules hold for every set of some awkward names" {
+  pool = ["", "7", "07", "8", "9", "09", "10", "a7", "a,", "7..9"]
+  for members in 0..1 << pool.size {
+    var names = List<Text>()
+    for at, name in pool {
+      if ((members >> at) & 1) == 1 { names.push(name) }
+    }
+
+    expect_rules_hold(names)
+  }
+}
