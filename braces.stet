@@ -5,6 +5,7 @@ pub module
 
 import big
 import ./src/counting
+import ./src/folding
 import ./src/listing
 import ./src/syntax
 
@@ -18,7 +19,11 @@ pub type Names = listing.Names
 pub fn fold(names: [Str]) -> Text { fold_set(sorted_set(names)) }
 
 fn fold_set(names: [Str]) -> Text {
-  expression = syntax.plain_list(names)
+  var expression = syntax.plain_list(names)
+  if names.size > 1 {
+    compact = folding.compact_expression(names)
+    if compact.size <= expression.size { expression = compact }
+  }
 
   // A wrong expression could send a command to the wrong machines, so none is returned unchecked.
   if not expands_to(expression, names) { panic("a folded expression has exactly its names") }

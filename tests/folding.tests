@@ -23,7 +23,7 @@ fn expect_rules_hold(names: [Text]) {
 test "names with nothing in common are listed plainly" {
   expect fold(["mail", "db", "mail"]) == "db,mail"
   expect fold(["solo"]) == "solo"
-  expect fold([`{1..3}`, `a,b\`]) == `a\,b\\,\{1..3\}`
+  expect fold([`{1..3}`, `a,b\`]) == `\{1..3\},a\,b\\`
 }
 
 test "no names and the empty name" {
@@ -44,4 +44,27 @@ test "the rules hold for every set of some awkward names" {
 
     expect_rules_hold(names)
   }
+}
+
+// With so few fragments, the names have plenty to share.
+table Fragment | written: Str {
+  word         | "node"
+  longer_word  | "nodes"
+  letter       | "b"
+  accent       | "éé"
+  dash         | "-"
+  dots         | ".."
+  comma        | ","
+  backslash    | `\`
+  zero         | "0"
+  one          | "1"
+  nine         | "9"
+}
+
+test "the rules hold for names that overlap" (spellings: List<List<Fragment>>) {
+  expect_rules_hold(spellings.map(fragments => fragments.map(part => part.written).join("")))
+}
+
+test "the rules hold for a chain that's deeper than sharing goes" {
+  expect_rules_hold(List.filled_by(150, length => "a-".repeat(length) + "{length}"))
 }

@@ -1,0 +1,74 @@
+// Joins terms into one, so that what several of them begin or end with is written once.
+
+import ./pieces { Piece, Pieces, Term }
+
+// Deeper than this, names are listed without sharing. That bounds the stack and the time that a
+// long chain like a, a-a, a-a-a takes, and nobody could read such an expression anyway.
+const deepest = 64
+
+type End = front | back
+
+fn End.opposite(self) -> End {
+  if self is :front { :back } else { :front }
+}
+
+fn End.piece_of(self, term: [Piece]) -> Piece? {
+  if self is :front { try term.first() } else { try term.last() }
+}
+
+// Returns one term for the names of all these terms, which have no names in common.
+pub fn join(edit pieces: Pieces, terms: [Term]) -> Term {
+  // Sharing at one end can spoil it at the other, so each end gets a turn at going first.
+  from_front = join_from(edit pieces, terms, :front, 0)
+  from_back = join_from(edit pieces, terms, :back, 0)
+  if pieces.size(from_back) < pieces.size(from_front) { from_back } else { from_front }
+}
+
+fn join_from(edit pieces: Pieces, take terms: List<Term>, first: End, depth: Int) -> Term {
+  while terms.size > 1 and depth < deepest {
+    count = terms.size
+    for end in [first, first.opposite()] { terms = share(edit pieces, terms, end, depth) }
+    if terms.size < count { continue }
+
+    // A group can be shared whole, so it's only opened once nothing else is left to try.
+    if terms.all(term => pieces.lone_group(term) is none) { break }
+    terms = terms.flat_map(term => if pieces.lone_group(term) is some(inner) {
+      inner.list()
+    } else {
+      [term]
+    })
+  }
+
+  pieces.group(terms)
+}
+
+// Merges the terms that have the same piece at this end.
+fn share(edit pieces: Pieces, take terms: List<Term>, end: End, depth: Int) -> List<Term> {
+  var clusters = Map<Piece?, List<Term>>()
+  for term in take terms { clusters.get_or_insert(end.piece_of(term), []).push(term) }
+
+  var merged = List<Term>()
+  for (_, cluster) in take clusters.into_list() {
+    merged.push(
+      if cluster.size == 1 { cluster[0] } else { merge(edit pieces, cluster, end, depth) }
+    )
+  }
+
+  merged
+}
+
+fn merge(edit pieces: Pieces, cluster: [Term], end: End, depth: Int) -> Term {
+  var common = cluster[0][..]
+  match end {
+    :front => {
+      for term in cluster { common = common.common_prefix(term) }
+      rests = cluster.map(term => term[common.size..].list())
+      common + join_from(edit pieces, rests, end, depth + 1)
+    }
+    :back => {
+      for term in cluster { common = common.common_suffix(term) }
+      rests = cluster.map(term => term[..term.size - common.size].list())
+      join_from(edit pieces, rests, end, depth + 1) + common
+    }
+  }
+}
