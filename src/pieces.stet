@@ -1,7 +1,7 @@
 // The parts that a folded expression is built from. Each is stored once, under its written form, so
 // two pieces are the same text exactly when their ids are equal.
 
-import ./range
+import ./range { Number, Range, max_digits }
 import ./syntax
 
 pub type Piece = Size
@@ -13,9 +13,10 @@ pub type Form =
   // A run of letters. Everything outside ASCII counts as a letter.
   | word
   // A run of digits, and its value if that's small enough for a range.
-  | number(range.Number?)
+  | number(Number?)
   // Any other character, with its backslash if it needs one.
   | mark
+  | range(Range)
   | group(List<Term>)
 
 // `first` is the word, number or mark that the piece's first name begins with.
@@ -51,10 +52,10 @@ fn field_size(escaped: Str) -> Size {
 }
 
 // Returns the piece for one word, number or mark.
-fn Pieces.field(edit self, written: Str) -> Piece {
+pub fn Pieces.field(edit self, written: Str) -> Piece {
   if @entries.position(written) is some(piece) { return piece }
   form: Form = if written[0].is_digit() {
-    :number(if written.size <= range.max_digits { number_value(written) } else { none })
+    :number(if written.size <= max_digits { number_value(written) } else { none })
   } else if is_word_byte(written[0]) {
     :word
   } else {
@@ -64,7 +65,14 @@ fn Pieces.field(edit self, written: Str) -> Piece {
   @entries.position_or_insert(written, Entry { form, first: @entries.size })
 }
 
-fn number_value(written: Str) -> range.Number? { range.Number.of(try written.to_int()) }
+fn number_value(written: Str) -> Number? { Number.of(try written.to_int()) }
+
+pub fn Pieces.range(edit self, range: Range) -> Piece {
+  var written_first = ""
+  range.style.write(range.first, edit written_first)
+  first = @field(written_first)
+  @entries.position_or_insert(range.written(), Entry { form: :range(range), first })
+}
 
 // Returns one term for the names of all the alternatives, which have no names in common.
 pub fn Pieces.group(edit self, take alternatives: List<Term>) -> Term {
@@ -102,6 +110,9 @@ fn Pieces.written_term(self, term: [Piece]) -> Text {
 }
 
 pub fn Pieces.size(self, term: [Piece]) -> Int { term.sum(piece => @written(piece).size) }
+
+// Returns the size of the terms with a comma after each.
+pub fn Pieces.list_size(self, terms: [Term]) -> Int { terms.sum(term => @size(term) + 1) }
 
 // Returns a term's alternatives, if it's a group with nothing before or after it.
 pub fn Pieces.lone_group(self, term: [Piece]) -> [Term]? {

@@ -75,3 +75,14 @@ pub fn Style.write(self, value: Number, edit out: Text) {
     :letter => out.push(Ascii.of(value) else panic("a range of letters is in ASCII"))
   }
 }
+
+// Writes the range with its braces. It reads back with the same values, unless it's padded and one
+// of its ends is wider than the padding.
+pub fn Range.written(self) -> Text {
+  var written = `{`
+  @style.write(@first, edit written)
+  written.add("..")
+  @style.write(@last, edit written)
+  if @step != 1 { written.add("..{@step}") }
+  written + `}`
+}

@@ -52,3 +52,8 @@ test "anything else is refused" {
 expect Range.parse("1..5..0") fails :zero_step
 expect Range.parse("1..1000000000000000000") fails :number_too_large
 expect Range.parse("-99999999999999999999..1") fails :number_too_large
+
+test "a range is written as it was read" {
+  text = each("1..4", "01..16", "10..0..5", "-03..003", "a..f")
+  expect Range.parse(text).written() == `{` + text + `}`
+}

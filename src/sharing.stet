@@ -1,6 +1,7 @@
 // Joins terms into one, so that what several of them begin or end with is written once.
 
 import ./pieces { Piece, Pieces, Term }
+import ./runs
 
 // Deeper than this, names are listed without sharing. That bounds the stack and the time that a
 // long chain like a, a-a, a-a-a takes, and nobody could read such an expression anyway.
@@ -28,6 +29,7 @@ fn join_from(edit pieces: Pieces, take terms: List<Term>, first: End, depth: Int
   while terms.size > 1 and depth < deepest {
     count = terms.size
     for end in [first, first.opposite()] { terms = share(edit pieces, terms, end, depth) }
+    terms = runs.gather(edit pieces, terms)
     if terms.size < count { continue }
 
     // A group can be shared whole, so it's only opened once nothing else is left to try.

@@ -68,3 +68,18 @@ test "the rules hold for names that overlap" (spellings: List<List<Fragment>>) {
 test "the rules hold for a chain that's deeper than sharing goes" {
   expect_rules_hold(List.filled_by(150, length => "a-".repeat(length) + "{length}"))
 }
+
+// The runs start on either side of 10 and of 100, where a number gets another digit.
+data Run { start: u8, size: u8, step: u8, width: u8 }
+
+test "the rules hold for runs of mixed widths" (runs: List<Run>) {
+  var names = List<Text>()
+  for run in runs {
+    start = Int(run.start % 12) + if run.start >= 128 { 90 } else { 0 }
+    for index in 0..Int(run.size % 12) {
+      names.push("n" + (start + index * Int(run.step % 3 + 1)).zero_pad(run.width % 4))
+    }
+  }
+
+  expect_rules_hold(names)
+}

@@ -27,3 +27,35 @@ test "the end that gives the shorter expression is shared first" {
 test "the plain list is used where braces would cost more than they save" {
   expect refolded(`a{1,2}`) == "a1,a2"
 }
+
+test "a run of numbers is a range" {
+  expect_folds_back(`node{1..3}`)
+  expect_folds_back(`node{8..1200}`)
+  expect_folds_back(`node{{1..5},7,{20..29}}`)
+  expect_folds_back(`port{8000..8090..10}`)
+  expect_folds_back(`id{999999999999999990..999999999999999999}`)
+}
+
+test "a few numbers that only happen to line up are listed" {
+  expect_folds_back(`node{1,2}`)
+  expect_folds_back(`node{1,2,3,7}`)
+  expect_folds_back(`node{10000,20000,30000}`)
+}
+
+test "leading zeros keep numbers apart" {
+  expect_folds_back(`node{07,7}`)
+  expect_folds_back(`node{01..16}`)
+  expect_folds_back(`node{0..16}`)
+  expect_folds_back(`node{{001..005},{01..05},{1..5}}`)
+  expect_folds_back(`node{{01..05},{1..100}}`)
+  expect_folds_back(`node{{01..16},9}`)
+  expect_folds_back(`node{{01..09},{10..120}}`)
+  expect refolded(`node{6,07,8,09}`) == `node{6,07,8,09}`
+}
+
+test "a run of letters is a range" {
+  expect_folds_back(`/dev/sd{a..f}`)
+  expect_folds_back(`us-east-1{a..c}`)
+  expect_folds_back(`x{a..z}{a..z}`)
+  expect_folds_back(`{W..Z},{a..d}`)
+}

@@ -1,0 +1,108 @@
+// Finds runs of numbers or letters, such as 01, 02, 03 or sda, sdb, sdc, and writes them as ranges.
+
+import ./pieces { Pieces, Term }
+import ./range { Number, Range, Style }
+
+// Replaces each run among the terms that are a single number or word.
+pub fn gather(edit pieces: Pieces, take terms: List<Term>) -> List<Term> {
+  if terms.size < 3 { return terms }
+
+  var numerals = List<Numeral>(), letters_by_stem = Map<Text, List<Number>>()
+  var gathered = List<Term>(), total = terms.size
+  for term in take terms {
+    [piece] = term else {
+      gathered.push(term)
+      continue
+    }
+
+    written = pieces.written(piece)
+    last = written[written.size - 1]
+    match pieces.form(piece) {
+      :number(some(value)) =>
+        numerals.push(Numeral { value, width: written.size, is_padded: range.is_padded(written) })
+      :word if last.is_letter() =>
+        letters_by_stem.get_or_insert(written[..written.size - 1], []).push(last)
+      else => gathered.push(term)
+    }
+  }
+
+  gathered.append(number_terms(edit pieces, numerals, total))
+  for stem, letters in letters_by_stem {
+    series = Series { stem, style: :letter, values: letters.sorted() }
+    gathered.append(series.terms(edit pieces, total))
+  }
+
+  gathered
+}
+
+type Numeral { value: Number, width: Size, is_padded: Bool }
+
+// A number such as 10 can carry on from 9 or from 09, so both ways are tried.
+fn number_terms(edit pieces: Pieces, numerals: [Numeral], total: Size) -> List<Term> {
+  apart = terms_by_width(edit pieces, numerals, total, numeral => numeral.is_padded)
+  widths = Set.of(numerals.filter(numeral => numeral.is_padded).map(numeral => numeral.width))
+  if widths.is_empty() { return apart }
+
+  together = terms_by_width(edit pieces, numerals, total, numeral => widths.has(numeral.width))
+  if pieces.list_size(apart) < pieces.list_size(together) { apart } else { together }
+}
+
+// Makes a series for each width that's kept, and one of all the other numbers.
+fn terms_by_width(
+  edit pieces: Pieces,
+  numerals: [Numeral],
+  total: Size,
+  keeps_width: fn(Numeral) -> Bool,
+) -> List<Term> {
+  var terms = List<Term>()
+  for width, members in numerals.group_by(each => if keeps_width(each) { each.width } else { 0 }) {
+    values = members.map(numeral => numeral.value).sorted()
+    terms.append(Series { stem: "", style: :digits(width), values }.terms(edit pieces, total))
+  }
+
+  terms
+}
+
+// Fields that have the same stem, followed by distinct values in rising order.
+type Series { stem: Text, style: Style, values: List<Number> }
+
+// `total` is how many alternatives there are, in this series and beside it.
+fn Series.terms(self, edit pieces: Pieces, total: Size) -> List<Term> {
+  var terms = List<Term>(), rest = @values[..]
+  while not rest.is_empty() {
+    if leading_run(rest, @style) is some(run) and @is_worth_a_range(run, total) {
+      stem = pieces.term_of(@stem)
+      terms.push(stem + [pieces.range(run)])
+      rest = rest[run.size()..]
+    } else {
+      terms.push([pieces.field(@written(rest[0]))])
+      rest = rest[1..]
+    }
+  }
+
+  terms
+}
+
+fn Series.is_worth_a_range(self, run: Range, total: Size) -> Bool {
+  // A run of all the alternatives also saves the braces that would go around them.
+  var list_size = if run.size() == total { 1 } else { -1 }
+  for index in 0..run.size() { list_size += @written(run.value(index)).size + 1 }
+  @stem.size + run.written().size <= list_size
+}
+
+fn Series.written(self, value: Number) -> Text {
+  var written = @stem
+  @style.write(value, edit written)
+  written
+}
+
+// Returns the evenly spaced values at the front, if there are enough of them to be a pattern.
+fn leading_run(values: [Number], style: Style) -> Range? {
+  [first, second, ..] = values else return none
+  step = second - first
+  var size = 2
+  while size < values.size and values[size] - values[size - 1] == step { size += 1 }
+
+  is_pattern = if step == 1 { size >= 3 } else { size >= 4 and style is not :letter }
+  if is_pattern { Range { first, last: values[size - 1], step, style } } else { none }
+}
