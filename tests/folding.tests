@@ -83,3 +83,28 @@ test "the rules hold for runs of mixed widths" (runs: List<Run>) {
 
   expect_rules_hold(names)
 }
+
+type Coordinate = Int where 0 <= it <= 4
+
+test "the rules hold for a grid with holes and extras" (toggled: List<[Coordinate; 3]>) {
+  var names = Set.of(model.names_in(`r{1..3}-c{01..03}.{1..3}`) else panic("it's well formed"))
+  for at in toggled {
+    name = "r{at[0]}-c{at[1].zero_pad(2)}.{at[2]}"
+    if names.has(name) { _ = names.swap_remove(name) } else { _ = names.add(name) }
+  }
+
+  expect_rules_hold(names.keys())
+}
+
+type Axis = List<u8> where 1 <= it.size <= 5
+type Axes = List<Axis> where 1 <= it.size <= 4
+
+test "a complete grid is folded field by field" (axes: Axes) {
+  fields = axes.map(axis => axis.map(number => "-node{number}"))
+  var names: List<Text> = [""]
+  for field in fields {
+    names = names.flat_map(start => field.map(ending => start + ending))
+  }
+
+  expect fold(names) == fields.map(field => fold(field)).join("")
+}

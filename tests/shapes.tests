@@ -59,3 +59,21 @@ test "a run of letters is a range" {
   expect_folds_back(`x{a..z}{a..z}`)
   expect_folds_back(`{W..Z},{a..d}`)
 }
+
+test "a grid of numbers is one product" {
+  expect_folds_back(`rack{1..4}-node{01..16}`)
+  expect_folds_back(`10.{0..3}.{1,5}.{10..20}`)
+  expect_folds_back(`{db,web}{1..3}.{eu,us-east}{1,2}.example.com`)
+  expect_folds_back(`rack{1..4}-node{01..16}{,-bmc}`)
+}
+
+test "grids that overlap in their fields stay apart" {
+  expect_folds_back(`row{{1..4}-rack{1..3}-node{01..08},{3..6}-rack{7..9}-node{05..12}}`)
+  expect_folds_back(`rack{{1..3}-pdu{1,2},{1..4}-node{01..16}}`)
+}
+
+test "a hole splits a grid" { expect_folds_back(`rack{{1..3}-node16,{1..4}-node{01..15}}`) }
+
+test "a name of another kind doesn't break a grid" {
+  expect_folds_back(`login,rack{{1..4}-node{01..16},2-node03-bmc}`)
+}
