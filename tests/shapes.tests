@@ -77,3 +77,9 @@ test "a hole splits a grid" { expect_folds_back(`rack{{1..3}-node16,{1..4}-node{
 test "a name of another kind doesn't break a grid" {
   expect_folds_back(`login,rack{{1..4}-node{01..16},2-node03-bmc}`)
 }
+
+test "names that stick out of a grid are split off" {
+  expect_folds_back(`rack{{1..4}-node{01..16},2-node17}`)
+  expect_folds_back(`rack{{1..4}-node{01..16},2-node17,5-node01}`)
+  expect_folds_back(`r{{1..4}-c{1..4}-n{01..16},2-c3-n40,3-c7-n02,9-c1-n05}`)
+}
