@@ -1,21 +1,13 @@
 // Joins terms into one, so that what several of them begin or end with is written once.
 
+import ./cutting
+import ./ends { End }
 import ./pieces { Piece, Pieces, Term }
 import ./runs
 
 // Deeper than this, names are listed without sharing. That bounds the stack and the time that a
 // long chain like a, a-a, a-a-a takes, and nobody could read such an expression anyway.
 const deepest = 64
-
-type End = front | back
-
-fn End.opposite(self) -> End {
-  if self is :front { :back } else { :front }
-}
-
-fn End.piece_of(self, term: [Piece]) -> Piece? {
-  if self is :front { try term.first() } else { try term.last() }
-}
 
 // Returns one term for the names of all these terms, which have no names in common.
 pub fn join(edit pieces: Pieces, terms: [Term]) -> Term {
@@ -32,13 +24,20 @@ fn join_from(edit pieces: Pieces, take terms: List<Term>, first: End, depth: Int
     terms = runs.gather(edit pieces, terms)
     if terms.size < count { continue }
 
-    // A group can be shared whole, so it's only opened once nothing else is left to try.
-    if terms.all(term => pieces.lone_group(term) is none) { break }
-    terms = terms.flat_map(term => if pieces.lone_group(term) is some(inner) {
-      inner.list()
-    } else {
-      [term]
-    })
+    // A group can be shared whole, so it's only opened once that has been tried.
+    if terms.any(term => pieces.lone_group(term) is not none) {
+      terms = terms.flat_map(term => (pieces.lone_group(term) else [term]).list())
+      continue
+    }
+
+    // Cutting a word or a number makes it harder to read, so it comes last.
+    for end in [first, first.opposite()] {
+      if cutting.cut_stems(edit pieces, edit terms, end) {
+        terms = share(edit pieces, terms, end, depth)
+      }
+    }
+
+    if terms.size == count { break }
   }
 
   pieces.group(terms)

@@ -59,6 +59,7 @@ table Fragment | written: Str {
   zero         | "0"
   one          | "1"
   nine         | "9"
+  long_number  | "1234567890"
 }
 
 test "the rules hold for names that overlap" (spellings: List<List<Fragment>>) {

@@ -83,3 +83,22 @@ test "names that stick out of a grid are split off" {
   expect_folds_back(`rack{{1..4}-node{01..16},2-node17,5-node01}`)
   expect_folds_back(`r{{1..4}-c{1..4}-n{01..16},2-c3-n40,3-c7-n02,9-c1-n05}`)
 }
+
+test "a long part of a word or a number is shared" {
+  expect_folds_back(`backup{daily,weekly}`)
+  expect_folds_back(`{,pre}production`)
+  expect_folds_back(`{auth,mail}{server,store}{1..3}`)
+  expect_folds_back(`node{{a..f},x}`)
+  expect_folds_back(`東京{北,南}`)
+  expect_folds_back(`log-202401{05,17,22}`)
+}
+
+test "a short part isn't" {
+  expect_folds_back(`app-{staging,testing}`)
+  expect_folds_back(`node{10007,10042}`)
+  expect_folds_back(`x-{è,é}`)
+}
+
+test "numbers that are too long for a range still form runs" {
+  expect_folds_back(`sim-89012601234567890123{001..500}`)
+}

@@ -1,0 +1,65 @@
+// Cuts words and numbers where that lets a long part of them be shared, as in
+// `backup{daily,weekly}`.
+
+import ./ends { End }
+import ./pieces { Piece, Pieces, Term }
+
+// Shorter stems, in bytes, are mostly shared by chance, as in `{stag,test}ing` or `100{07,42}`.
+const shortest_word_stem = 4
+const shortest_number_stem = 6
+
+// Where several terms have the same stem at this end, makes all that their fields have in common a
+// piece of its own. Returns whether it cut any.
+pub fn cut_stems(edit pieces: Pieces, edit terms: List<Term>, end: End) -> Bool {
+  var clusters = Map<Text, List<Member>>()
+  for at, term in terms {
+    piece = end.piece_of(term) else continue
+    stem = stem_of(pieces, piece, end) else continue
+    clusters.get_or_insert(stem, []).push(Member { at, field: pieces.written(piece) })
+  }
+
+  clusters.retain((_, members) => members.size > 1)
+  for _, members in clusters {
+    common = common_size(members, end)
+    for member in members {
+      field = member.field
+      cut = if end is :front { common } else { field.size - common }
+      parts = pieces.term_of(field[..cut]) + pieces.term_of(field[cut..])
+      terms[member.at] = end.replace_piece(terms[member.at], parts)
+    }
+  }
+
+  not clusters.is_empty()
+}
+
+// A term's position, and the word or number at its end.
+type Member { at: Size, field: Text }
+
+// Returns the least that another field has to share with this one, in whole characters.
+fn stem_of(pieces: Pieces, piece: Piece, end: End) -> Str? {
+  shortest = match pieces.form(piece) {
+    :word => shortest_word_stem
+    :number(_) => shortest_number_stem
+    :mark | :range(_) | :group(_) => return none
+  }
+
+  field = pieces.written(piece)
+  for size in shortest..=field.size {
+    start = if end is :front { 0 } else { field.size - size }
+    if field.slice(start, start + size) is some(stem) { return stem }
+  }
+
+  none
+}
+
+fn common_size(members: [Member], end: End) -> Size {
+  var common = members[0].field[..]
+  for member in members {
+    common = match end {
+      :front => common.common_prefix(member.field)
+      :back => common.common_suffix(member.field)
+    }
+  }
+
+  common.size
+}
