@@ -6,18 +6,36 @@
 import ./grids
 import ./pieces { Piece, Pieces, Term }
 import ./sharing
+import ./strays
 
 // The names are distinct, and there's at least one.
 pub fn compact_expression(names: [Str]) -> Text {
-  var pieces = Pieces(), families = Map<List<Piece?>, List<Term>>()
-  for name in names {
-    row = pieces.term_of(name)
+  var pieces = Pieces()
+  rows = names.map(name => pieces.term_of(name))
+  split = strays.split_off(pieces, rows)
+  var folded = fold_rows(edit pieces, rows)
+
+  // A grid with words in its columns spans several families, none of which can see its strays.
+  if take split is some(parts) {
+    halves = [
+      fold_rows(edit pieces, take parts.regulars),
+      fold_rows(edit pieces, take parts.strays),
+    ]
+    apart = sharing.join(edit pieces, halves)
+    if pieces.size(apart) < pieces.size(folded) { folded = apart }
+  }
+
+  pieces.expression(folded)
+}
+
+fn fold_rows(edit pieces: Pieces, take rows: List<Term>) -> Term {
+  var families = Map<List<Piece?>, List<Term>>()
+  for row in take rows {
     families.get_or_insert(without_numbers(pieces, row), []).push(row)
   }
 
-  terms = families.map((_, rows) => grids.fold_family(edit pieces, rows))
-  folded = sharing.join(edit pieces, terms)
-  pieces.expression(folded)
+  terms = families.map((_, family) => grids.fold_family(edit pieces, family))
+  sharing.join(edit pieces, terms)
 }
 
 fn without_numbers(pieces: Pieces, row: Term) -> List<Piece?> {

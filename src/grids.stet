@@ -2,6 +2,7 @@
 
 import ./pieces { Piece, Pieces, Term }
 import ./sharing
+import ./strays
 
 // Returns one term for all the rows. They're distinct, and have their numbers in the same columns.
 pub fn fold_family(edit pieces: Pieces, rows: [Term]) -> Term {
@@ -13,35 +14,12 @@ pub fn fold_family(edit pieces: Pieces, rows: [Term]) -> Term {
   // Scattered names form small grids by chance, and are often shorter as a plain tree.
   var candidates = [sharing.join(edit pieces, grids), sharing.join(edit pieces, rows)].list()
 
-  (regulars, strays) = split_off_strays(rows)
-  if not regulars.is_empty() and not strays.is_empty() {
-    grids_apart = grids_of(edit pieces, regulars) + grids_of(edit pieces, strays)
+  if strays.split_off(pieces, rows) is some(split) {
+    grids_apart = grids_of(edit pieces, split.regulars) + grids_of(edit pieces, split.strays)
     candidates.push(sharing.join(edit pieces, grids_apart))
   }
 
   candidates.min_by(term => pieces.size(term)) else panic("there are candidates")
-}
-
-// In a complete grid, each of a column's values is in equally many rows. A stray is a row with a
-// value that's far rarer than its column's commonest. Left in, one such as rack2-node17 would take
-// all of rack 2 out of the grid with it.
-fn split_off_strays(rows: [Term]) -> (List<Term>, List<Term>) {
-  var is_stray = List.filled(rows.size, false)
-  for column in 0..rows[0].size {
-    var counts = Map<Piece, Int>()
-    for row in rows { counts.increment(row[column]) }
-    commonest = counts.values().max() else panic("there are rows")
-    for at, row in rows {
-      if counts[row[column]] * 2 < commonest { is_stray[at] = true }
-    }
-  }
-
-  var regulars = List<Term>(), strays = List<Term>()
-  for at, row in rows {
-    if is_stray[at] { strays.push(row) } else { regulars.push(row) }
-  }
-
-  (regulars, strays)
 }
 
 // A grid that's partly found. On the left it still has one row's values, and on the right it has a

@@ -102,3 +102,9 @@ test "a short part isn't" {
 test "numbers that are too long for a range still form runs" {
   expect_folds_back(`sim-89012601234567890123{001..500}`)
 }
+
+test "names that stick out of a grid with words in it are split off" {
+  expect_folds_back(`{{db,web}-{01..20}.{east,west},web-21.east}.example.com`)
+  expect_folds_back(`a2-c7-bmc,{a,b}{1..3}-{c,d}{4..6},old-a2-c5`)
+  expect_folds_back(`{db,web}{01..12}.{eu-central-1,us-{east-1,west-2}}{a..c},web13.us-east-1a`)
+}
