@@ -3,10 +3,15 @@
 
 import ./ends { End }
 import ./pieces { Piece, Pieces, Term }
+import ./range { Range }
 
 // Shorter stems, in bytes, are mostly shared by chance, as in `{stag,test}ing` or `100{07,42}`.
 const shortest_word_stem = 4
 const shortest_number_stem = 6
+
+// Anything smaller is clearer uncut, as `{{11..15},{21..25}}` is than `{1,2}{1..5}`.
+const fewest_grid_rows = 3
+const shortest_grid_tail = 2
 
 // Where several terms have the same stem at this end, makes all that their fields have in common a
 // piece of its own. Returns whether it cut any.
@@ -62,4 +67,44 @@ fn common_size(members: [Member], end: End) -> Size {
   }
 
   common.size
+}
+
+// Cuts the ranges that end in the same run of digits, which are a grid inside a number, as rooms
+// 101 to 116, 201 to 216 and 301 to 316 are. Returns whether it cut any.
+pub fn cut_ranges(edit pieces: Pieces, edit terms: List<Term>) -> Bool {
+  var heads_by_tail = Map<Range, List<(Size, Text)>>()
+  for at, term in terms {
+    piece = End.back.piece_of(term) else continue
+    :range(range) = pieces.form(piece) else continue
+    (head, tail) = head_and_tail(range) else continue
+    heads_by_tail.get_or_insert(tail, []).push((at, head))
+  }
+
+  heads_by_tail.retain((_, heads) => heads.size >= fewest_grid_rows)
+  for tail, heads in heads_by_tail {
+    for (at, head) in heads {
+      terms[at] = End.back.replace_piece(terms[at], [pieces.field(head), pieces.range(tail)])
+    }
+  }
+
+  not heads_by_tail.is_empty()
+}
+
+// Returns the leading digits that all of a range's numbers have, and a range for the rest.
+fn head_and_tail(range: Range) -> (Text, Range)? {
+  first = range.style.written(range.first)
+  last = range.style.written(range.last)
+  head_size = min(first.common_prefix(last).size, first.size - shortest_grid_tail)
+  if first.size != last.size or head_size < 1 { return none }
+
+  width = first.size - head_size
+  scale = 10.pow(width)
+  tail = Range {
+    ..range,
+    first: range.first % scale,
+    last: range.last % scale,
+    style: :digits(width),
+  }
+
+  (first[..head_size], tail)
 }

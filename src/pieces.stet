@@ -68,9 +68,7 @@ pub fn Pieces.field(edit self, written: Str) -> Piece {
 fn number_value(written: Str) -> Number? { Number.of(try written.to_int()) }
 
 pub fn Pieces.range(edit self, range: Range) -> Piece {
-  var written_first = ""
-  range.style.write(range.first, edit written_first)
-  first = @field(written_first)
+  first = @field(range.style.written(range.first))
   @entries.position_or_insert(range.written(), Entry { form: :range(range), first })
 }
 

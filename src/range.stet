@@ -76,13 +76,15 @@ pub fn Style.write(self, value: Number, edit out: Text) {
   }
 }
 
+pub fn Style.written(self, value: Number) -> Text {
+  var written = ""
+  @write(value, edit written)
+  written
+}
+
 // Writes the range with its braces. It reads back with the same values, unless it's padded and one
 // of its ends is wider than the padding.
 pub fn Range.written(self) -> Text {
-  var written = `{`
-  @style.write(@first, edit written)
-  written.add("..")
-  @style.write(@last, edit written)
-  if @step != 1 { written.add("..{@step}") }
-  written + `}`
+  step = if @step == 1 { "" } else { "..{@step}" }
+  "\{{@style.written(@first)}..{@style.written(@last)}{step}\}"
 }

@@ -31,6 +31,10 @@ fn join_from(edit pieces: Pieces, take terms: List<Term>, first: End, depth: Int
     }
 
     // Cutting a word or a number makes it harder to read, so it comes last.
+    if cutting.cut_ranges(edit pieces, edit terms) {
+      terms = share(edit pieces, terms, :back, depth)
+    }
+
     for end in [first, first.opposite()] {
       if cutting.cut_stems(edit pieces, edit terms, end) {
         terms = share(edit pieces, terms, end, depth)

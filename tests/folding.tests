@@ -109,3 +109,21 @@ test "a complete grid is folded field by field" (axes: Axes) {
 
   expect fold(names) == fields.map(field => fold(field)).join("")
 }
+
+type Few = Int where 0 <= it <= 12
+
+test "the rules hold for a grid inside a number" (
+  heads: List<Few>,
+  start: u8,
+  size: Few,
+  width: Few,
+) {
+  var names = List<Text>()
+  for head in heads {
+    for tail in Int(start)..Int(start) + size {
+      names.push((head * 100 + tail).zero_pad(width * 2))
+    }
+  }
+
+  expect_rules_hold(names)
+}

@@ -108,3 +108,11 @@ test "names that stick out of a grid with words in it are split off" {
   expect_folds_back(`a2-c7-bmc,{a,b}{1..3}-{c,d}{4..6},old-a2-c5`)
   expect_folds_back(`{db,web}{01..12}.{eu-central-1,us-{east-1,west-2}}{a..c},web13.us-east-1a`)
 }
+
+test "a grid inside a number is found, if it has three rows or more" {
+  expect_folds_back(`room{1..12}{01..16}`)
+  expect_folds_back(`room{07..09}{01..09}-door`)
+  expect_folds_back(`room{1,3,7}{00..90..10}`)
+  expect_folds_back(`room{{101..116},{201..216}}`)
+  expect_folds_back(`node{{11..15},{21..25},{31..35}}`)
+}
