@@ -54,26 +54,33 @@ fn share(edit pieces: Pieces, take terms: List<Term>, end: End, depth: Int) -> L
 
   var merged = List<Term>()
   for (_, cluster) in take clusters.into_list() {
-    merged.push(
-      if cluster.size == 1 { cluster[0] } else { merge(edit pieces, cluster, end, depth) }
-    )
+    merged.push(merge(edit pieces, cluster, end, depth))
   }
 
   merged
 }
 
-fn merge(edit pieces: Pieces, cluster: [Term], end: End, depth: Int) -> Term {
-  var common = cluster[0][..]
-  match end {
-    :front => {
-      for term in cluster { common = common.common_prefix(term) }
-      rests = cluster.map(term => term[common.size..].list())
-      common + join_from(edit pieces, rests, end, depth + 1)
-    }
-    :back => {
-      for term in cluster { common = common.common_suffix(term) }
-      rests = cluster.map(term => term[..term.size - common.size].list())
-      join_from(edit pieces, rests, end, depth + 1) + common
+// The terms are trimmed in place, since a copy at each depth would multiply the memory by it.
+fn merge(edit pieces: Pieces, take cluster: List<Term>, end: End, depth: Int) -> Term {
+  if cluster.size == 1 { return cluster.remove(0) }
+
+  common = common_pieces(cluster, end)
+  for edit term in cluster {
+    match end {
+      :front => term.remove_range(0, common.size)
+      :back => term.truncate(term.size - common.size)
     }
   }
+
+  rest = join_from(edit pieces, cluster, end, depth + 1)
+  if end is :front { common + rest } else { rest + common }
+}
+
+fn common_pieces(cluster: [Term], end: End) -> Term {
+  var common = cluster[0][..]
+  for term in cluster {
+    common = if end is :front { common.common_prefix(term) } else { common.common_suffix(term) }
+  }
+
+  common
 }
