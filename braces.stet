@@ -16,9 +16,26 @@ pub type Problem = syntax.Problem
 pub type Names = listing.Names
 
 // Returns an expression for exactly these names. Their order, and any repeats, make no difference.
-pub fn fold(names: [Str]) -> Text { fold_set(sorted_set(names)) }
+// It's never longer than the escaped names with commas between them.
+pub fn fold(names: [Str]) -> Text {
+  claim expands_to(result, sorted_set(names))
+  claim result.size <= syntax.plain_list_size(sorted_set(names))
+
+  fold_set(sorted_set(names))
+}
+
+pub proof fn order_and_repeats_are_ignored(a: [Str], b: [Str]) {
+  require every name in a { b.has(name) }
+  require every name in b { a.has(name) }
+  claim fold(a) == fold(b)
+
+  same_members_sorted(sorted_set(a), sorted_set(b), (x, y) => x < y)
+}
 
 fn fold_set(names: [Str]) -> Text {
+  claim expands_to(result, names)
+  claim result.size <= syntax.plain_list_size(names)
+
   var expression = syntax.plain_list(names)
   if names.size > 1 {
     compact = folding.compact_expression(names)
@@ -31,6 +48,10 @@ fn fold_set(names: [Str]) -> Text {
 }
 
 fn sorted_set(names: [Str]) -> List<Str> {
+  claim every name in names { result.has(name) }
+  claim every name in result { names.has(name) }
+  claim result.strictly_sorted((a, b) => a < b)
+
   var set = names.sorted()
   set.dedup()
   set

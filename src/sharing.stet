@@ -17,6 +17,8 @@ pub fn join(edit pieces: Pieces, terms: [Term]) -> Term {
   if pieces.size(from_back) < pieces.size(from_front) { from_back } else { from_front }
 }
 
+// allow(may-not-terminate): The recursion stops at `deepest`. Each pass of the loop leaves fewer
+// terms, or opens the lone groups, which no merge makes.
 fn join_from(edit pieces: Pieces, take terms: List<Term>, first: End, depth: Int) -> Term {
   while terms.size > 1 and depth < deepest {
     count = terms.size

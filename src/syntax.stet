@@ -11,20 +11,46 @@ const special = ascii_set(`{},\`)
 // The empty expression has no names, so the empty name needs another spelling when it's alone.
 const lone_empty_name = `{}`
 
+spec fn escaped_size(name: [u8]) -> Int {
+  name.size + name.count(byte => byte is '{' | '}' | ',' | '\\')
+}
+
+pub spec fn plain_list_size(names: [Str]) -> Int {
+  if names.size == 0 { return 0 }
+  if names.size == 1 and names[0].size == 0 { return 2 }
+  names.sum(name => escaped_size(name.bytes)) + names.size - 1
+}
+
 pub fn escape(name: Str) -> Text {
-  var escaped = ""
-  for character in name.chars {
-    if character is '{' | '}' | ',' | '\\' { escaped.push('\\') }
-    escaped.push_char(character)
+  claim result.size == escaped_size(name.bytes)
+
+  var escaped = List<u8>()
+  escaped.reserve(name.size)
+  for at, byte in name.bytes {
+    invariant escaped.size == escaped_size(name.bytes[..at])
+
+    if special.has(byte) { escaped.push('\\') }
+    escaped.push(byte)
   }
 
-  escaped
+  escaped.into_text() else panic("a backslash only goes before an ASCII character")
 }
 
 // Returns the expression that spells out each name, with commas between them.
 pub fn plain_list(names: [Str]) -> Text {
+  claim result.size == plain_list_size(names)
+
   if names is [""] { return lone_empty_name }
-  names.map(escape).join(",")
+
+  var list = ""
+  for at, name in names {
+    invariant list.size == names[..at].sum(each => escaped_size(each.bytes)) + max(at - 1, 0)
+
+    if at > 0 { list.add(",") }
+    list.add(escape(name))
+  }
+
+  list
 }
 
 pub type Token = text(Text) | range(Range) | open | comma | close
