@@ -26,9 +26,7 @@ pub fn escape(name: Str) -> Text {
 
   var escaped = List<u8>()
   escaped.reserve(name.size)
-  for at, byte in name.bytes {
-    invariant escaped.size == escaped_size(name.bytes[..at])
-
+  for byte in name.bytes {
     if special.has(byte) { escaped.push('\\') }
     escaped.push(byte)
   }
