@@ -77,11 +77,35 @@ pub fn Pieces.group(edit self, take alternatives: List<Term>) -> Term {
   require not alternatives.is_empty()
 
   if alternatives.size == 1 { return alternatives.remove(0) }
-  alternatives.sort_with((a, b) => @comes_before(a, b))
-  written = `{` + alternatives.map(term => @written_term(term)).join(",") + `}`
-  leader = alternatives.first_where(term => not term.is_empty()) else panic("names are distinct")
+  var listed = List<Term>()
+  for term in take alternatives {
+    if take @spelled_out(term) is some(terms) { listed.append(terms) } else { listed.push(term) }
+  }
+
+  listed.sort_with((a, b) => @comes_before(a, b))
+  written = `{` + listed.map(term => @written_term(term)).join(",") + `}`
+  leader = listed.first_where(term => not term.is_empty()) else panic("names are distinct")
   first = @entries.value_at(leader[0]).first
-  [@entries.position_or_insert(written, Entry { form: :group(alternatives), first })]
+  [@entries.position_or_insert(written, Entry { form: :group(listed), first })]
+}
+
+// Inside a list, two kinds of term are longer than what they stand for: `a{1,2}`, which shares one
+// byte between two alternatives, and `{1..3}`, which has three values of one byte.
+fn Pieces.spelled_out(edit self, term: [Piece]) -> List<Term>? {
+  match term {
+    [shared, rest] if @written(shared).size == 1 and @form(rest) is :group([a, b]) => [
+      [shared] + a,
+      [shared] + b,
+    ]
+    [rest, shared] if @written(shared).size == 1 and @form(rest) is :group([a, b]) => [
+      a + [shared],
+      b + [shared],
+    ]
+    [piece]
+      if @form(piece) is :range(range) and range.size() == 3 and @size(term) == `{1..3}`.size =>
+        List.filled_by(3, index => @term_of(range.style.written(range.value(index))))
+    else => none
+  }
 }
 
 // Orders terms as a person would, with 9 before 10.

@@ -127,3 +127,33 @@ test "the rules hold for a grid inside a number" (
 
   expect_rules_hold(names)
 }
+
+table Label | written: Str {
+  db        | "db"
+  web       | "web"
+  webmail   | "webmail"
+  mail      | "mail"
+  a         | "a"
+  b         | "b"
+  c         | "c"
+  one       | "1"
+  two       | "2"
+  padded    | "02"
+  web1      | "web1"
+  web2      | "web2"
+  us        | "us"
+  us_east   | "us-east"
+  eu_east   | "eu-east"
+}
+
+type Column = List<Label> where 1 <= it.size <= 5
+type Columns = List<Column> where 1 <= it.size <= 4
+
+test "a complete grid of any labels is no longer than the product of its columns" (
+  columns: Columns,
+) {
+  sets = columns.map(column => Set.of(column.map(label => label.written)).keys())
+  product =
+    sets.map(set => if set.size == 1 { "{set[0]}" } else { `{` + set.join(",") + `}` }).join(".")
+  expect fold(model.names_in(product) else panic("it's well formed")).size <= product.size
+}

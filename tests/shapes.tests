@@ -116,3 +116,9 @@ test "a grid inside a number is found, if it has three rows or more" {
   expect_folds_back(`room{{101..116},{201..216}}`)
   expect_folds_back(`node{{11..15},{21..25},{31..35}}`)
 }
+
+test "inside a list, braces that cost more than they save are left out" {
+  expect_folds_back(`{1,02,web1}.web2`)
+  expect_folds_back(`host-{a1,a2,mail}`)
+  expect_folds_back(`host-{1,2,3,mail}`)
+}
