@@ -2,7 +2,13 @@
 
 import braces
 
-fn refolded(expression: Str) -> Text { braces.fold(braces.expand(expression).list()) }
+type TooManyToList {}
+
+fn refolded(expression: Str) -> Text {
+  // The fuzzer calls this helper too, with expressions that have billions of names.
+  if braces.count(expression).bit_length() > 12 { fail TooManyToList {} }
+  braces.fold(braces.expand(expression).list())
+}
 
 fn expect_folds_back(expression: Str) { expect refolded(expression) == expression }
 
