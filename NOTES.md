@@ -14,7 +14,18 @@
 2. Leading zeros matter: 7 and 07 are never merged.
 3. The same names give the same expression, in whatever order and however often I pass them.
 4. The expression is never longer than the plain escaped list.
-5. A complete grid of names comes back as one product, like `rack{1..4}-node{01..16}`.
+5. A complete grid of separate fields comes back as one product, like `rack{1..4}-node{01..16}`.
 6. The count is exactly how many names would be listed, and neither counting nor listing builds
    them all at once.
 7. A malformed expression is refused, with the place of the mistake, before any name is listed.
+
+## Other rules
+- A folded list is sorted with numbers first, by value, so 9 comes before 10.
+- A run becomes a range if it has three values in a row, or four numbers with a larger step, and the
+  range is no longer than listing them. Folding writes no falling or negative ranges, since a minus
+  sign in a name is just a dash.
+- A word is only cut to share four bytes or more, or for a run of last letters, as in `sd{a..f}`.
+- A number is only cut to share six digits or more, or where three or more runs end in the same two
+  or more digits, as in `room{1..3}{01..16}`.
+- Names are compared byte by byte, so case and Unicode spelling both matter.
+- Sharing stops 64 levels down. Below that, names are listed in full.
