@@ -2,13 +2,14 @@ import braces
 import ./model
 
 fn expect_same_as_model(expression: Str) {
-  if model.names_in(expression) is some(names) {
-    expect braces.expand(expression).list() == names
-    expect braces.count(expression).to_u64() == u64(names.size)
-  } else {
-    expect braces.expand(expression) fails braces.SyntaxError { .. }
-    expect braces.count(expression) fails braces.SyntaxError { .. }
+  names = model.names_in(expression) catch mistake {
+    expect braces.expand(expression) fails error and error == mistake
+    expect braces.count(expression) fails error and error == mistake
+    return
   }
+
+  expect braces.expand(expression).list() == names
+  expect braces.count(expression).to_u64() == u64(names.size)
 }
 
 test "every short expression is listed, counted or refused as the model says" {
@@ -55,8 +56,79 @@ test "a nested expression is listed and counted as the model says" (strokes: Str
   }
 
   expression.add(`,}`.repeat(depth))
-  expect model.names_in(expression) is not none
+  expect model.names_in(expression) succeeds
   expect_same_as_model(expression)
+}
+
+table Slip  | written: Str {
+  open      | `{`
+  close     | `}`
+  comma     | ","
+  backslash | `\`
+  accent    | "é"
+  list      | `{a,b}`
+  range     | `{1..2}`
+  zero_step | `{1..2..0}`
+  too_large | `{1..1000000000000000000}`
+}
+
+type Slips = List<Slip> where it.size <= 10
+
+test "of several mistakes, the same one is reported as in the model" (slips: Slips) {
+  expect_same_as_model(slips.map(slip => slip.written).join(""))
+}
+
+test "every range of some awkward parts is listed or refused as the model says" {
+  small = ["", "-", "+1", "0", "-0", "-00", "2", "03", "-2", "a", "c", "C", "é", "1.", `\1`]
+  too_large = ["1000000000000000000", "-9223372036854775808", "99999999999999999999"]
+  parts = small.list() + too_large + ["0000000000000000000001"]
+  for first in parts {
+    for last in parts {
+      expect_same_as_model("é\{{first}..{last}\}")
+      for step in parts { expect_same_as_model("é\{{first}..{last}..{step}\}") }
+    }
+  }
+}
+
+const largest = 999_999_999_999_999_999
+
+type Number = Int where -largest <= it <= largest
+type Step = Int where 1 <= it <= largest
+type Few = Int where 0 <= it <= 24
+
+// The end may pass 18 digits, and then the range has to be refused.
+test "a short range of large numbers is listed as the model says" (
+  first: Number,
+  gap: i8,
+  width: Few,
+) {
+  expect_same_as_model("\{{first.zero_pad(width)}..{first + gap}\}")
+}
+
+test "a long range with a large step is listed as the model says" (
+  first: Number,
+  last: Number,
+  parts: Few,
+  width: Few,
+) {
+  step = (last - first) / (parts + 1) + each(-1, 0, 1)
+  expect_same_as_model("\{{first}..{last.zero_pad(width)}..{step}\}")
+}
+
+test "a range that's too long to list is counted exactly" (
+  first: Number,
+  last: Number,
+  step: Step,
+) {
+  total = braces.count("\{{first}..{last}..{step}\}").to_u64() else panic("it fits")
+  distance = i128(last - first).abs()
+  expect (i128(total) - 1) * step <= distance < i128(total) * step
+}
+
+test "the widest ranges multiply exactly" {
+  widest = "\{{-largest}..{largest}\}"
+  expect braces.count(widest + widest).decimal() == "3999999999999999996000000000000000001"
+  expect braces.expand(widest + widest).get(1) == "{-largest}{1 - largest}"
 }
 
 test "any text is counted or refused, without a panic" (text: Text) {

@@ -12,7 +12,7 @@ fn plain_list_size(names: [Text]) -> Int {
 fn expect_rules_hold(names: [Text]) {
   expression = fold(names)
   set = Set.of(names).keys().sorted()
-  expect model.names_in(expression).map(listed => listed.sorted()) == set
+  expect model.names_in(expression).sorted() == set
   expect expression.size <= plain_list_size(set)
 
   var shuffled = names + names[..names.size / 2], rng = random.new(u64(names.size))
@@ -88,7 +88,7 @@ test "the rules hold for runs of mixed widths" (runs: List<Run>) {
 type Coordinate = Int where 0 <= it <= 4
 
 test "the rules hold for a grid with holes and extras" (toggled: List<[Coordinate; 3]>) {
-  var names = Set.of(model.names_in(`r{1..3}-c{01..03}.{1..3}`) else panic("it's well formed"))
+  var names = Set.of(model.names_in(`r{1..3}-c{01..03}.{1..3}`))
   for at in toggled {
     name = "r{at[0]}-c{at[1].zero_pad(2)}.{at[2]}"
     if names.has(name) { _ = names.swap_remove(name) } else { _ = names.add(name) }
@@ -155,5 +155,5 @@ test "a complete grid of any labels is no longer than the product of its columns
   sets = columns.map(column => Set.of(column.map(label => label.written)).keys())
   product =
     sets.map(set => if set.size == 1 { "{set[0]}" } else { `{` + set.join(",") + `}` }).join(".")
-  expect fold(model.names_in(product) else panic("it's well formed")).size <= product.size
+  expect fold(model.names_in(product)).size <= product.size
 }
