@@ -94,7 +94,7 @@ fn Names.choose(edit self, option: Option) -> Size {
         @choices.push(Choice { option: :value(at, index + 1), name_size })
       }
 
-      range.style.write(range.value(index), edit @name)
+      range.write(index, edit @name)
       at + 1
     }
   }

@@ -1,5 +1,8 @@
 // A range of numbers or letters, such as the `01..16` in `node{01..16}`.
 
+import ./meaning { Name }
+import ./syntax { Problem }
+
 // Any number of up to 18 digits fits in an Int, and so does the distance between two of them.
 pub const max_digits = 18
 const max_number = 999_999_999_999_999_999
@@ -16,8 +19,26 @@ pub data Range { first: Number, last: Number, step: Step, style: Style }
 
 pub type RangeError = not_a_range | zero_step | number_too_large
 
+pub table RangeError.problem(self) -> Problem {
+  :not_a_range      => :not_a_list_or_range
+  :zero_step        => :zero_step
+  :number_too_large => :number_too_large
+}
+
+pub spec fn Range.values(self) -> List<Name> {
+  match @style {
+    :digits(width) => meaning.numerals(@first, @last, @step, width)
+    :letter => meaning.letters(@first, @last, @step)
+  }
+}
+
 // Reads what's between a range's braces: two numbers or two letters, and then perhaps a step.
 pub fn Range.parse(text: Str) -> Range fails RangeError {
+  claim if succeeds { result.values() == meaning.values_in(text) }
+  claim if fails error {
+    meaning.values_in(text) fails problem and problem == error.problem()
+  }
+
   (first, last, step) = match text.split_text("..") {
     [from, to] => (from, to, 1)
     [from, to, by] => (from, to, parse_number(by).abs())
@@ -34,6 +55,11 @@ pub fn Range.parse(text: Str) -> Range fails RangeError {
 }
 
 fn parse_number(text: Str) -> Number fails RangeError {
+  claim if succeeds { result == meaning.number_in(text) }
+  claim if fails error {
+    meaning.number_in(text) fails problem and problem == error.problem()
+  }
+
   digits = text.trim_prefix("-")
   if digits.is_empty() or not digits.bytes.all(byte => byte.is_digit()) { fail :not_a_range }
   number = text.to_int() else fail :number_too_large
@@ -56,6 +82,7 @@ pub fn is_padded(number: Str) -> Bool {
 pub fn Range.size(self) -> Int {
   // The last value doesn't pass the end, and one more would.
   claim result >= 1
+  claim result == @values().size
   claim (result - 1) * @step <= (@last - @first).abs() < result * @step
 
   (@last - @first).abs() / @step + 1
@@ -67,6 +94,14 @@ pub fn Range.value(self, index: Int) -> Number {
   claim (result - @first).abs() == index * @step
 
   if @first <= @last { @first + index * @step } else { @first - index * @step }
+}
+
+// Adds the value at this index to the text.
+pub fn Range.write(self, index: Int, edit out: Text) {
+  require 0 <= index < @size()
+  claim out == old out + @values()[index]
+
+  @style.write(@value(index), edit out)
 }
 
 pub fn Style.write(self, value: Number, edit out: Text) {

@@ -3,7 +3,7 @@ fn values(text: Str) -> Text {
   var out = ""
   for index in 0..range.size() {
     if index > 0 { out.add(" ") }
-    range.style.write(range.value(index), edit out)
+    range.write(index, edit out)
   }
 
   out

@@ -121,13 +121,5 @@ fn read_range(edit input: scan.Scanner, offset: Size) -> Range? fails SyntaxErro
   if not ahead.eat(`}`) { return none }
 
   input = ahead
-  Range.parse(body) catch error {
-    problem: Problem = match error {
-      :not_a_range => :not_a_list_or_range
-      :zero_step => :zero_step
-      :number_too_large => :number_too_large
-    }
-
-    fail SyntaxError { problem, offset }
-  }
+  Range.parse(body) catch error { fail SyntaxError { problem: error.problem(), offset } }
 }
