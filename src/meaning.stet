@@ -5,6 +5,134 @@ import ./syntax { Problem }
 
 pub type Name = List<u8>
 
+// The names of an expression that has no mistake, in the order that they're listed.
+pub spec fn names_of(expression: [u8]) -> List<Name> {
+  if expression.size == 0 { return [] }
+  if expression == `{}`.bytes { return [[]] }
+
+  // The whole expression is a group, without the braces.
+  reading_of(expression).after_open().endings
+}
+
+// What the text from some point on stands for: every way to finish a name from there, and the
+// groups that the point is in, with the innermost last.
+pub spec data Reading { endings: List<Name>, groups: List<Group> }
+
+// The ways to finish a name from the group's end, and from the start of its later alternatives.
+pub spec data Group { after: List<Name>, later: List<Name> }
+
+pub spec fn reading_of(text: [u8]) -> Reading {
+  decreases text.size
+
+  if text.size == 0 { return Reading.at_end().after_close() }
+  if text[0] == '\\' and text.size > 1 { return reading_of(text[2..]).after_text(text[1..2]) }
+  if range_size(text) is some(size) {
+    values = values_in(text[1..size - 1]) catch _ { [] }
+    return reading_of(text[size..]).after_any_of(values)
+  }
+
+  rest = reading_of(text[1..])
+  match text[0] {
+    '{' => rest.after_open()
+    ',' => rest.after_comma()
+    '}' => rest.after_close()
+    else => rest.after_text(text[..1])
+  }
+}
+
+pub spec fn Reading.at_end() -> Reading { Reading { endings: [[]], groups: [] } }
+
+pub spec fn Reading.after_text(self, text: [u8]) -> Reading {
+  Reading { ..self, endings: prefixed(text, @endings) }
+}
+
+pub spec fn Reading.after_any_of(self, starts: [Name]) -> Reading {
+  Reading { ..self, endings: product(starts, @endings) }
+}
+
+// A group has the names of its first alternative, and then those of the others.
+pub spec fn Reading.after_open(self) -> Reading {
+  group = @groups.last() else return self
+  Reading { endings: @endings + group.later, groups: @groups[..@groups.size - 1] }
+}
+
+// A name that gets to a comma carries on from the end of the group.
+pub spec fn Reading.after_comma(self) -> Reading {
+  group = @groups.last() else return self
+  outer = @groups[..@groups.size - 1]
+  Reading {
+    endings: group.after,
+    groups: outer + [Group { ..group, later: @endings + group.later }],
+  }
+}
+
+pub spec fn Reading.after_close(self) -> Reading {
+  Reading { ..self, groups: @groups + [Group { after: @endings, later: [] }] }
+}
+
+pub spec fn prefixed(start: [u8], endings: [Name]) -> List<Name> {
+  endings.map(ending => start + ending)
+}
+
+// Each start with each ending, where the ending changes fastest.
+pub spec fn product(starts: [Name], endings: [Name]) -> List<Name> {
+  claim result.size == starts.size * endings.size
+
+  if starts.size == 0 { [] } else { prefixed(starts[0], endings) + product(starts[1..], endings) }
+}
+
+pub spec data Mistake { problem: Problem, offset: Int }
+
+// The first mistake that a reader going from left to right could be sure of.
+pub spec fn mistake_in(expression: [u8]) -> Mistake? {
+  if expression == `{}`.bytes { none } else { mistake_from(expression, 0, []) }
+}
+
+pub spec data Unclosed { offset: Int, has_comma: Bool }
+
+// The text begins at `offset` in the expression, inside these groups.
+pub spec fn mistake_from(text: [u8], offset: Int, groups: [Unclosed]) -> Mistake? {
+  decreases text.size
+
+  if text.size == 0 {
+    return Mistake { problem: :unclosed_brace, offset: (try groups.last()).offset }
+  }
+
+  if text[0] == '\\' {
+    if text.size == 1 { return Mistake { problem: :trailing_backslash, offset } }
+    return mistake_from(text[2..], offset + 2, groups)
+  }
+
+  if range_size(text) is some(size) {
+    _ = values_in(text[1..size - 1]) catch problem { return Mistake { problem, offset } }
+    return mistake_from(text[size..], offset + size, groups)
+  }
+
+  outer = groups[..max(groups.size - 1, 0)]
+  next: List<Unclosed> = match (text[0], groups.last()) {
+    ('{', _) => groups + [Unclosed { offset, has_comma: false }]
+    (',', some(group)) => outer + [Unclosed { ..group, has_comma: true }]
+    ('}', none) => return Mistake { problem: :unopened_brace, offset }
+    ('}', some(group)) if group.has_comma => outer
+    ('}', some(group)) => return Mistake { problem: :not_a_list_or_range, offset: group.offset }
+    else => groups
+  }
+
+  mistake_from(text[1..], offset + 1, next)
+}
+
+pub spec fn is_special(byte: u8) -> Bool { byte is '{' | '}' | ',' | '\\' }
+
+// Braces with only plain text between them have to be a range. This is their size, if the text
+// begins with them.
+pub spec fn range_size(text: [u8]) -> Int? {
+  claim if result is some(size) { 2 <= size <= text.size }
+
+  if text.size == 0 or text[0] != '{' { return none }
+  end = 1 + try text[1..].find_where(is_special)
+  if text[end] == '}' { end + 1 } else { none }
+}
+
 // The values of the range that has this text between its braces.
 pub spec fn values_in(body: [u8]) -> List<Name> fails Problem {
   parts = body.text_parts("..")

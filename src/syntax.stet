@@ -1,7 +1,12 @@
 // The syntax of expressions: how a name is escaped, and how an expression is read into a flat list
 // of tokens. Nothing recurses over groups, so they can nest to any depth.
 
+part proofs/syntax
+
 import scan
+import ./meaning {
+  Mistake, Name, Reading, Unclosed, is_special, mistake_from, mistake_in, names_of, reading_of,
+}
 import ./range { Range }
 
 // The characters that need a backslash to be part of a name. Two dots don't, since they only mean a
@@ -53,6 +58,41 @@ pub fn plain_list(names: [Str]) -> Text {
 
 pub type Token = text(Text) | range(Range) | open | comma | close
 
+pub spec fn after_token(token: Token, rest: Reading) -> Reading {
+  match token {
+    :text(text) => rest.after_text(text.bytes)
+    :range(range) => rest.after_any_of(range.values())
+    :open => rest.after_open()
+    :comma => rest.after_comma()
+    :close => rest.after_close()
+  }
+}
+
+// What the tokens from this one on stand for.
+pub spec fn reading_at(tokens: [Token], at: Int) -> Reading {
+  decreases tokens.size - at
+
+  if 0 <= at < tokens.size {
+    after_token(tokens[at], reading_at(tokens, at + 1))
+  } else {
+    Reading.at_end()
+  }
+}
+
+pub spec fn names_in(tokens: [Token]) -> List<Name> {
+  if tokens.size == 0 { [] } else { reading_at(tokens, 0).endings }
+}
+
+// How many groups these tokens leave open.
+pub spec fn depth(tokens: [Token]) -> Int {
+  tokens.sum(token => if token is :open { 1 } else if token is :close { -1 } else { 0 })
+}
+
+// The first token opens a group, which only the last one closes.
+pub spec fn is_one_group(tokens: [Token]) -> Bool {
+  tokens.size >= 2 and depth(tokens) == 0 and every at in 1..tokens.size { depth(tokens[..at]) > 0 }
+}
+
 pub table Problem     | message: Str {
   unclosed_brace      | `this { is never closed`
   unopened_brace      | `this } closes nothing`
@@ -69,17 +109,39 @@ SyntaxError is Shown {
   fn text(self) -> Text { "{@problem.message} (at byte {@offset})" }
 }
 
+pub spec fn mistake_of(error: SyntaxError) -> Mistake {
+  Mistake { problem: error.problem, offset: error.offset }
+}
+
 type OpenGroup { offset: Size, has_comma: Bool = false }
 
 // Returns the tokens of one group, which holds the whole expression, or no tokens if the expression
 // has no names. Each `open` has its `close`.
 pub fn tokenize(expression: Str) -> List<Token> fails SyntaxError {
+  claim if succeeds { result.size == 0 or is_one_group(result) }
+  claim if succeeds {
+    mistake_in(expression) is none and names_in(result) == names_of(expression)
+  }
+
+  claim if fails error { mistake_in(expression) == mistake_of(error) }
+  claim never panics
+  claim terminates
+
   if expression.is_empty() { return [] }
   if expression == lone_empty_name { return [:open, :close] }
 
   var input = scan.new(expression), tokens: List<Token> = [:open], groups = List<OpenGroup>()
   while not input.is_at_end() {
+    decreases input.rest.size
+    invariant input.text == expression and input.rest == expression.bytes[input.offset()..]
+    invariant tokens.size > 0 and depth(tokens) == groups.size + 1
+    invariant every at in 1..tokens.size { depth(tokens[..at]) > 0 }
+    invariant after_tokens(tokens, reading_of(input.rest)) == reading_of(expression).after_open()
+    invariant mistake_from(input.rest, input.offset(), unclosed(groups)) == mistake_in(expression)
+
     offset = input.offset()
+    spec rest = input.rest.bytes
+    spec before = unclosed(groups)
     if input.eat(`{`) {
       if read_range(edit input, offset) is some(range) {
         tokens.push(:range(range))
@@ -98,10 +160,13 @@ pub fn tokenize(expression: Str) -> List<Token> fails SyntaxError {
 
       tokens.push(:close)
     } else if input.eat(`\`) {
-      escaped = input.next() else fail SyntaxError { problem: :trailing_backslash, offset }
-      tokens.push(:text("{escaped}"))
+      _ = input.next() else fail SyntaxError { problem: :trailing_backslash, offset }
+      tokens.push(:text(input.text_since(offset + 1)))
+      proof plain_run(rest[2..], input.offset() - offset - 2, offset + 2, before)
+      proof texts_join(rest[1..2], rest[2..input.offset() - offset], reading_of(input.rest))
     } else {
       tokens.push(:text(input.eat_until_one_of(special)))
+      proof plain_run(rest, input.offset() - offset, offset, before)
     }
   }
 
@@ -110,6 +175,7 @@ pub fn tokenize(expression: Str) -> List<Token> fails SyntaxError {
   }
 
   tokens.push(:close)
+  proof reading_splits(tokens, tokens.size)
   tokens
 }
 
