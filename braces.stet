@@ -7,6 +7,7 @@ import big
 import ./src/counting
 import ./src/folding
 import ./src/listing
+import ./src/meaning { mistake_in, names_of }
 import ./src/syntax
 
 pub type SyntaxError = syntax.SyntaxError
@@ -78,5 +79,13 @@ pub fn expand(expression: Str) -> Names fails SyntaxError {
 // Returns how many names `expand` would list, without listing them. A short expression can have
 // more names than an Int can count, so use `to_u64()` on the result if you need a small number.
 pub fn count(expression: Str) -> big.Nat fails SyntaxError {
+  claim if succeeds {
+    mistake_in(expression) is none and result.value() == names_of(expression).size
+  }
+
+  claim if fails error { mistake_in(expression) == syntax.mistake_of(error) }
+  claim never panics except ["deep recursion"]
+  claim terminates
+
   counting.count(syntax.tokenize(expression))
 }

@@ -1,7 +1,10 @@
 // Counts an expression's names by arithmetic, without listing them.
 
+part proofs/counting
+
 import big { Nat }
-import ./syntax { Token }
+import ./meaning { Group, Name, Reading }
+import ./syntax { Token, depth, reading_at }
 
 // A group that's partly counted: the total of its finished alternatives, and the names so far in
 // the one that's being read.
@@ -12,8 +15,19 @@ fn Tally.new() -> Tally { Tally { finished: Nat.zero(), current: Nat.from_u64(1)
 fn Tally.total(self) -> Nat { @finished.add(@current) }
 
 pub fn count(tokens: [Token]) -> Nat {
+  proved require tokens.size == 0 or syntax.is_one_group(tokens)
+  claim result.value() == syntax.names_in(tokens).size
+  claim never panics except ["deep recursion"]  // big multiplies large numbers by halves.
+  claim terminates
+
   var tally = Tally(), outer = List<Tally>()
-  for token in tokens {
+  for at, token in tokens {
+    invariant outer.size == depth(tokens[..at])
+    invariant grand_total(tally, outer, reading_at(tokens, at))
+      == reading_at(tokens, 0).endings.size
+
+    spec before = tally
+    spec outer_before = outer
     match token {
       :text(_) => {}
       :range(range) => tally.current = tally.current.mul(Nat.from_u64(u64(range.size())))
@@ -23,6 +37,21 @@ pub fn count(tokens: [Token]) -> Nat {
         in_group = tally.total()
         tally = outer.pop() else panic("each close has its open")
         tally.current = tally.current.mul(in_group)
+      }
+    }
+
+    proof {
+      syntax.groups_match_depth(tokens, at + 1)
+      rest = reading_at(tokens, at + 1)
+      if token is :text(text) { text_keeps_total(tally, outer, text.bytes, rest) }
+      if token is :range(range) {
+        range_keeps_total(before, tally, outer, range.values(), rest)
+      }
+
+      if token is :open { open_keeps_total(before, tally, outer_before, rest) }
+      if token is :comma { comma_keeps_total(before, tally, outer, rest) }
+      if token is :close {
+        close_keeps_total(before, outer_before[outer.size], tally, outer, rest)
       }
     }
   }

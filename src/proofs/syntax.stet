@@ -32,3 +32,14 @@ proof fn plain_run(text: [u8], size: Int, offset: Int, groups: [Unclosed]) {
     texts_join(text[..1], text[1..size], reading_of(text[size..]))
   }
 }
+
+pub proof fn groups_match_depth(tokens: [Token], at: Int) {
+  require is_one_group(tokens), 0 <= at <= tokens.size
+  decreases tokens.size - at
+  claim reading_at(tokens, at).groups.size == depth(tokens[..at])
+
+  if at < tokens.size {
+    groups_match_depth(tokens, at + 1)
+    prove depth(tokens[..at + 1]) == depth(tokens[..at]) + depth([tokens[at]])
+  }
+}
