@@ -73,6 +73,14 @@ pub fn escape(name: Str) -> Text { syntax.escape(name) }
 // Returns the expression's names, in the order that a shell gives them. Each is built only when you
 // ask for it. A name that the expression spells twice, as `{a,a}` does, is listed twice.
 pub fn expand(expression: Str) -> Names fails SyntaxError {
+  claim if succeeds {
+    mistake_in(expression) is none and result.remaining() == names_of(expression)
+  }
+
+  claim if fails error { mistake_in(expression) == syntax.mistake_of(error) }
+  claim never panics
+  claim terminates
+
   listing.names_in(syntax.tokenize(expression))
 }
 

@@ -1,0 +1,19 @@
+// Rules that take several of the package's calls to state. None of them mentions how
+// src/meaning.stet defines an expression, so they hold even if that has a slip.
+
+import ./braces { count, expand }
+
+// Listing ends, after exactly as many names as were counted.
+pub fn count_is_what_is_listed(expression: Str) -> ProofOnly<Bool> {
+  claim if succeeds { result }
+  claim terminates
+
+  total = count(expression)
+  listed = expand(expression).list()
+  proof_only(listed.size == total.value())
+}
+
+pub proof fn both_refuse_alike(expression: Str) {
+  claim if count(expression) fails error { expand(expression) fails same and same == error }
+  claim if expand(expression) fails error { count(expression) fails same and same == error }
+}
