@@ -7,7 +7,7 @@ import big
 import ./src/counting
 import ./src/folding
 import ./src/listing
-import ./src/meaning { mistake_in, names_of }
+import ./src/meaning { mistake_in, names_of, stands_for }
 import ./src/syntax
 
 pub type SyntaxError = syntax.SyntaxError
@@ -68,7 +68,14 @@ fn expands_to(expression: Str, sorted_names: [Str]) -> Bool {
 
 // Returns the name with a backslash before each brace, comma and backslash, so that it can be put
 // inside an expression of your own.
-pub fn escape(name: Str) -> Text { syntax.escape(name) }
+pub fn escape(name: Str) -> Text {
+  claim result == syntax.escaped_bytes(name)
+  claim name.is_empty() or stands_for(result, [name.bytes])
+  claim never panics
+
+  proof if name.size > 0 { syntax.escaped_name_reads_back(name) }
+  syntax.escape(name)
+}
 
 // Returns the expression's names, in the order that a shell gives them. Each is built only when you
 // ask for it. A name that the expression spells twice, as `{a,a}` does, is listed twice.

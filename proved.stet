@@ -1,7 +1,7 @@
 // Rules that take several of the package's calls to state. None of them mentions how
 // src/meaning.stet defines an expression, so they hold even if that has a slip.
 
-import ./braces { count, expand }
+import ./braces { count, escape, expand }
 
 // Listing ends, after exactly as many names as were counted.
 pub fn count_is_what_is_listed(expression: Str) -> ProofOnly<Bool> {
@@ -16,4 +16,11 @@ pub fn count_is_what_is_listed(expression: Str) -> ProofOnly<Bool> {
 pub proof fn both_refuse_alike(expression: Str) {
   claim if count(expression) fails error { expand(expression) fails same and same == error }
   claim if expand(expression) fails error { count(expression) fails same and same == error }
+}
+
+pub fn escaped_name_reads_back(name: Str) -> Bool {
+  require not name.is_empty()
+  claim succeeds and result
+
+  expand(escape(name)).list() == [name]
 }

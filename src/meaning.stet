@@ -5,6 +5,13 @@ import ./syntax { Problem }
 
 pub type Name = List<u8>
 
+pub spec fn bytes_of(names: [Str]) -> List<Name> { names.map(name => name.bytes) }
+
+// The expression is well formed, and has just these names, in this order.
+pub spec fn stands_for(expression: [u8], names: [Name]) -> Bool {
+  mistake_in(expression) is none and names_of(expression) == names
+}
+
 // The names of an expression that has no mistake, in the order that they're listed.
 pub spec fn names_of(expression: [u8]) -> List<Name> {
   if expression.size == 0 { return [] }

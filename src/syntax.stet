@@ -1,11 +1,12 @@
 // The syntax of expressions: how a name is escaped, and how an expression is read into a flat list
 // of tokens. Nothing recurses over groups, so they can nest to any depth.
 
-part proofs/syntax
+part proofs/escaping, proofs/syntax
 
 import scan
 import ./meaning {
-  Mistake, Name, Reading, Unclosed, is_special, mistake_from, mistake_in, names_of, reading_of,
+  Group, Mistake, Name, Reading, Unclosed, bytes_of, stands_for, is_special, mistake_from,
+  mistake_in, names_of, reading_of,
 }
 import ./range { Range }
 
@@ -15,6 +16,10 @@ const special = ascii_set(`{},\`)
 
 // The empty expression has no names, so the empty name needs another spelling when it's alone.
 const lone_empty_name = `{}`
+
+pub spec fn escaped_bytes(name: [u8]) -> List<u8> {
+  name.flat_map(byte => if is_special(byte) { ['\\', byte] } else { [byte] })
+}
 
 spec fn escaped_size(name: [u8]) -> Int {
   name.size + name.count(byte => byte is '{' | '}' | ',' | '\\')
@@ -28,31 +33,39 @@ pub spec fn plain_list_size(names: [Str]) -> Int {
 
 pub fn escape(name: Str) -> Text {
   claim result.size == escaped_size(name.bytes)
+  claim result == escaped_bytes(name)
+  claim never panics
 
   var escaped = List<u8>()
   escaped.reserve(name.size)
-  for byte in name.bytes {
+  for at, byte in name.bytes {
+    invariant escaped == escaped_bytes(name.bytes[..at])
+
     if special.has(byte) { escaped.push('\\') }
     escaped.push(byte)
   }
 
+  proof escaping_keeps_utf8(name)
   escaped.into_text() else panic("a backslash only goes before an ASCII character")
 }
 
 // Returns the expression that spells out each name, with commas between them.
 pub fn plain_list(names: [Str]) -> Text {
   claim result.size == plain_list_size(names)
+  claim stands_for(result, bytes_of(names))
 
   if names is [""] { return lone_empty_name }
 
   var list = ""
   for at, name in names {
     invariant list.size == names[..at].sum(each => escaped_size(each.bytes)) + max(at - 1, 0)
+    invariant at == 0 or list == escaped_bytes(names[0]) + each_after_a_comma(names[1..at])
 
     if at > 0 { list.add(",") }
     list.add(escape(name))
   }
 
+  proof if names.size > 0 { list_reads_back(names) }
   list
 }
 

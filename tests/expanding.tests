@@ -139,3 +139,16 @@ test "any text is counted or refused, without a panic" (text: Text) {
 
   expect (braces.expand(text).first() is none) == total.is_zero()
 }
+
+test "escaped names are plain text inside an expression" (start: Text, a: Text, b: Text) {
+  expression = braces.escape(start) + `{` + braces.escape(a) + "," + braces.escape(b) + `}`
+  expect braces.expand(expression).list() == [start + a, start + b]
+}
+
+test "one escaped name alone between braces isn't a list" {
+  expect braces.expand(`{` + braces.escape("1..3") + `}`).list() == ["1", "2", "3"]
+  expect braces.expand(`{` + braces.escape("a,b") + `}`) fails braces.SyntaxError {
+    problem: :not_a_list_or_range,
+    offset: 0,
+  }
+}
