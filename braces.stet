@@ -7,7 +7,7 @@ import big
 import ./src/counting
 import ./src/folding
 import ./src/listing
-import ./src/meaning { mistake_in, names_of, stands_for }
+import ./src/meaning { bytes_of, has_exactly, mistake_in, names_of, stands_for }
 import ./src/syntax
 
 pub type SyntaxError = syntax.SyntaxError
@@ -19,10 +19,18 @@ pub type Names = listing.Names
 // Returns an expression for exactly these names. Their order, and any repeats, make no difference.
 // It's never longer than the escaped names with commas between them.
 pub fn fold(names: [Str]) -> Text {
-  claim expands_to(result, sorted_set(names))
+  claim mistake_in(result) is none
+  claim every name in names { names_of(result).count_of(name.bytes) == 1 }
+  claim every name in names_of(result) { bytes_of(names).has(name) }
   claim result.size <= syntax.plain_list_size(sorted_set(names))
 
-  fold_set(sorted_set(names))
+  set = sorted_set(names)
+  prove every name in names { bytes_of(set).count_of(name.bytes) == 1 } by {
+    is_there_once(set, name)
+  }
+
+  prove every name in bytes_of(set) { bytes_of(names).has(name) }
+  fold_set(set)
 }
 
 pub proof fn order_and_repeats_are_ignored(a: [Str], b: [Str]) {
@@ -34,7 +42,7 @@ pub proof fn order_and_repeats_are_ignored(a: [Str], b: [Str]) {
 }
 
 fn fold_set(names: [Str]) -> Text {
-  claim expands_to(result, names)
+  claim has_exactly(result, names)
   claim result.size <= syntax.plain_list_size(names)
 
   var expression = syntax.plain_list(names)
@@ -58,11 +66,29 @@ fn sorted_set(names: [Str]) -> List<Str> {
   set
 }
 
+proof fn is_there_once(set: [Str], name: Str) {
+  require set.strictly_sorted((a, b) => a < b)
+  claim bytes_of(set).count_of(name.bytes) == if set.has(name) { 1 } else { 0 }
+
+  if set.size > 0 {
+    is_there_once(set[1..], name)
+    prove bytes_of(set) == [set[0].bytes] + bytes_of(set[1..])
+  }
+}
+
 fn expands_to(expression: Str, sorted_names: [Str]) -> Bool {
+  claim if result { has_exactly(expression, sorted_names) }
+  claim never panics except ["deep recursion"]
+  claim terminates
+
   // Counting first keeps a wrong expression from being listed forever.
   size = count(expression) catch _ { return false }
   if size.to_u64() != u64(sorted_names.size) { return false }
-  listed = expand(expression).list().sorted() catch _ { return false }
+  var listed = expand(expression).list() catch _ { return false }
+  spec unsorted = listed
+  listed.sort()
+  prove unsorted.map(name => name.bytes) == names_of(expression)
+  proof permutation_map(unsorted, listed, name => name.bytes)
   listed.map(name => name[..]) == sorted_names
 }
 

@@ -1,7 +1,8 @@
 // Rules that take several of the package's calls to state. None of them mentions how
 // src/meaning.stet defines an expression, so they hold even if that has a slip.
 
-import ./braces { count, escape, expand }
+import ./braces { count, escape, expand, fold }
+import ./src/meaning
 
 // Listing ends, after exactly as many names as were counted.
 pub fn count_is_what_is_listed(expression: Str) -> ProofOnly<Bool> {
@@ -23,4 +24,16 @@ pub fn escaped_name_reads_back(name: Str) -> Bool {
   claim succeeds and result
 
   expand(escape(name)).list() == [name]
+}
+
+// No name is lost, added or repeated. Names are compared by their bytes, so 7 and 07 stay apart.
+pub fn folded_names_read_back(names: [Str]) -> ProofOnly<Bool> {
+  claim succeeds and result
+
+  listed = expand(fold(names)).list()
+  spec spelled = listed.map(name => name.bytes)
+  prove spelled == meaning.names_of(fold(names))
+  spec none_is_lost_or_repeated = every name in names { spelled.count_of(name.bytes) == 1 }
+  spec none_is_added = every name in spelled { names.map(each => each.bytes).has(name) }
+  proof_only(none_is_lost_or_repeated and none_is_added)
 }

@@ -12,6 +12,11 @@ pub spec fn stands_for(expression: [u8], names: [Name]) -> Bool {
   mistake_in(expression) is none and names_of(expression) == names
 }
 
+// The same, in any order.
+pub spec fn has_exactly(expression: [u8], names: [Str]) -> Bool {
+  mistake_in(expression) is none and is_permutation(names_of(expression), bytes_of(names))
+}
+
 // The names of an expression that has no mistake, in the order that they're listed.
 pub spec fn names_of(expression: [u8]) -> List<Name> {
   if expression.size == 0 { return [] }
