@@ -19,10 +19,33 @@ pub type Form =
   | range(Range)
   | group(List<Term>)
 
-// `first` is the word, number or mark that the piece's first name begins with.
+// `first` is the word, number or mark that the piece's first name begins with, or the piece itself
+// if it spells no text at all.
 type Entry { form: Form, first: Piece }
 
 pub type Pieces { entries: Map<Text, Entry> }
+  claim every entry in @entries.entry_list() {
+    entry.key.size > 0 and entry.value.first < @entries.size
+  }
+  claim every entry in @entries.entry_list() {
+    if entry.value.form is :group(terms) { terms.size > 0 and all_below(terms, @entries.size) }
+  }
+
+// How many pieces there are. It never goes down, so a term that's been made can always be looked
+// up.
+pub spec fn Pieces.count(self) -> Int { @entries.size }
+
+pub spec fn Pieces.has(self, term: [Piece]) -> Bool {
+  every piece in term { piece < @count() }
+}
+
+pub spec fn Pieces.has_all(self, terms: [Term]) -> Bool { all_below(terms, @count()) }
+
+spec fn all_below(terms: [Term], count: Int) -> Bool {
+  every term in terms {
+    every piece in term { piece < count }
+  }
+}
 
 pub fn Pieces.new() -> Pieces { Pieces { entries: Map() } }
 
@@ -32,27 +55,44 @@ fn is_word_byte(byte: u8) -> Bool { byte.is_letter() or byte >= 128 }
 
 // Cuts a name into its words, numbers and marks.
 pub fn Pieces.term_of(edit self, name: Str) -> Term {
-  escaped = syntax.escape(name)
-  var term = Term(), rest = escaped[..]
+  claim @count() >= (old self).count() and @has(result)
+  claim name.is_empty() or not result.is_empty()
+  claim never panics
+  claim terminates
+
+  var term = Term(), rest = name
   while not rest.is_empty() {
+    decreases rest.size
+    invariant @count() >= (old self).count() and @has(term)
+    invariant rest.size == name.size or not term.is_empty()
+
     size = field_size(rest)
-    term.push(@field(rest[..size]))
+    field = rest[..size]
+    term.push(
+      if syntax.special.has(field[0]) { @field(syntax.escape(field)) } else { @field(field) }
+    )
     rest = rest[size..]
   }
 
   term
 }
 
-fn field_size(escaped: Str) -> Size {
-  first = escaped[0]
-  if first.is_digit() { return escaped.skip(0, digits) }
-  if first == '\\' { return 2 }
+fn field_size(name: Str) -> Size {
+  require not name.is_empty()
+  claim result > 0 and name.bytes.is_boundary(result)
+
+  first = name[0]
+  if first.is_digit() { return name.skip(0, digits) }
   if not is_word_byte(first) { return 1 }
-  escaped.bytes.find_where(byte => not is_word_byte(byte)) else escaped.size
+  name.bytes.find_where(byte => not is_word_byte(byte)) else name.size
 }
 
 // Returns the piece for one word, number or mark.
 pub fn Pieces.field(edit self, written: Str) -> Piece {
+  proved require not written.is_empty()
+  claim @count() >= (old self).count() and result < @count()
+  claim never panics
+
   if @entries.position(written) is some(piece) { return piece }
   form: Form = if written[0].is_digit() {
     :number(if written.size <= max_digits { number_value(written) } else { none })
@@ -62,36 +102,57 @@ pub fn Pieces.field(edit self, written: Str) -> Piece {
     :mark
   }
 
-  @entries.position_or_insert(written, Entry { form, first: @entries.size })
+  @add(written, Entry { form, first: @entries.size })
+}
+
+// Returns the piece that's written this way, which gets this entry if it's new.
+fn Pieces.add(edit self, written: Str, take entry: Entry) -> Piece {
+  proved require not written.is_empty() and entry.first <= @count()
+  proved require if entry.form is :group(terms) { terms.size > 0 and @has_all(terms) }
+  claim @count() >= (old self).count() and result < @count()
+
+  @entries.position_or_insert(written, entry)
 }
 
 fn number_value(written: Str) -> Number? { Number.of(try written.to_int()) }
 
 pub fn Pieces.range(edit self, range: Range) -> Piece {
+  claim @count() >= (old self).count() and result < @count()
+  claim never panics
+
   first = @field(range.style.written(range.first))
-  @entries.position_or_insert(range.written(), Entry { form: :range(range), first })
+  @add(range.written(), Entry { form: :range(range), first })
 }
 
 // Returns one term for the names of all the alternatives, which have no names in common.
 pub fn Pieces.group(edit self, take alternatives: List<Term>) -> Term {
-  require not alternatives.is_empty()
+  proved require not alternatives.is_empty() and @has_all(alternatives)
+  claim @count() >= (old self).count() and @has(result)
+  claim never panics
 
   if alternatives.size == 1 { return alternatives.remove(0) }
   var listed = List<Term>()
-  for term in take alternatives {
+  for at, term in take alternatives {
+    invariant @count() >= (old self).count() and @has_all(listed) and listed.size >= at
+
     if take @spelled_out(term) is some(terms) { listed.append(terms) } else { listed.push(term) }
   }
 
-  listed.sort_with((a, b) => @comes_before(a, b))
-  written = `{` + listed.map(term => @written_term(term)).join(",") + `}`
-  leader = listed.first_where(term => not term.is_empty()) else panic("names are distinct")
-  first = @entries.value_at(leader[0]).first
-  [@entries.position_or_insert(written, Entry { form: :group(listed), first })]
+  @sort(edit listed)
+  written = `{` + @written_list(listed) + `}`
+  leader = listed.find_where(term => not term.is_empty())
+  first = if leader is some(at) { @entries.value_at(listed[at][0]).first } else { @entries.size }
+  [@add(written, Entry { form: :group(listed), first })]
 }
 
 // Inside a list, two kinds of term are longer than what they stand for: `a{1,2}`, which shares one
 // byte between two alternatives, and `{1..3}`, which has three values of one byte.
 fn Pieces.spelled_out(edit self, term: [Piece]) -> List<Term>? {
+  proved require @has(term)
+  claim @count() >= (old self).count()
+  claim if result is some(terms) { terms.size > 0 and @has_all(terms) }
+  claim never panics
+
   match term {
     [shared, rest] if @written(shared).size == 1 and @form(rest) is :group([a, b]) => [
       [shared] + a,
@@ -109,6 +170,19 @@ fn Pieces.spelled_out(edit self, term: [Piece]) -> List<Term>? {
 }
 
 // Orders terms as a person would, with 9 before 10.
+fn Pieces.sort(self, edit terms: List<Term>) {
+  proved require @has_all(terms)
+  claim terms.size == old terms.size and @has_all(terms)
+  claim never panics
+
+  prove every term in terms {
+    every at in 0..term.size { term[at] < @entries.size }
+  }
+
+  terms.sort_with((a, b) => @comes_before(a, b))
+  proof permutation_all(terms, old terms, term => @has(term))
+}
+
 fn Pieces.comes_before(self, a: [Piece], b: [Piece]) -> Bool {
   same = a.common_prefix(b).size
   if same == a.size or same == b.size { return a.size < b.size }
@@ -116,6 +190,9 @@ fn Pieces.comes_before(self, a: [Piece], b: [Piece]) -> Bool {
 }
 
 fn Pieces.rank(self, piece: Piece) -> (Int, Str, Str) {
+  require piece < @entries.size
+  claim never panics
+
   first = @entries.value_at(piece).first
   value = if @form(first) is :number(some(number)) { number } else { Int.max_value() }
   (value, @written(first), @written(piece))
@@ -126,15 +203,36 @@ pub fn Pieces.form(self, piece: Piece) -> read Form { @entries.value_at(piece).f
 pub fn Pieces.written(self, piece: Piece) -> Str { @entries.key_at(piece) }
 
 fn Pieces.written_term(self, term: [Piece]) -> Text {
+  proved require @has(term)
+  claim never panics
+
   var written = ""
   for piece in term { written.add(@written(piece)) }
   written
 }
 
-pub fn Pieces.size(self, term: [Piece]) -> Int { term.sum(piece => @written(piece).size) }
+fn Pieces.written_list(self, terms: [Term]) -> Text {
+  proved require @has_all(terms)
+  claim never panics
+
+  terms.map(term => @written_term(term)).join(",")
+}
+
+// Returns the size of the written term, in a type that no term can overflow.
+pub fn Pieces.size(self, term: [Piece]) -> i128 {
+  proved require @has(term)
+  claim 0 <= result <= term.size << 56
+  claim never panics
+
+  term.sum(piece => i128(@written(piece).size))
+}
 
 // Returns the size of the terms with a comma after each.
-pub fn Pieces.list_size(self, terms: [Term]) -> Int { terms.sum(term => @size(term) + 1) }
+pub fn Pieces.list_size(self, terms: [Term]) -> i128 {
+  proved require @has_all(terms)
+
+  @size(terms.flatten()) + terms.size
+}
 
 // Returns a term's alternatives, if it's a group with nothing before or after it.
 pub fn Pieces.lone_group(self, term: [Piece]) -> [Term]? {
@@ -145,6 +243,8 @@ pub fn Pieces.lone_group(self, term: [Piece]) -> [Term]? {
 
 // Writes a term as a whole expression, where a list needs no braces around it.
 pub fn Pieces.expression(self, term: [Piece]) -> Text {
-  written = @written_term(term)
-  if @lone_group(term) is none { written } else { written[1..written.size - 1] }
+  proved require @has(term)
+  claim never panics
+
+  if @lone_group(term) is some(terms) { @written_list(terms) } else { @written_term(term) }
 }

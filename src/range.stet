@@ -13,6 +13,8 @@ pub type Step = Int where 1 <= it <= max_number
 // How a value is written: as digits, with zeros in front up to a width, or as an ASCII letter.
 pub type Style = digits(Size) | letter
 
+pub spec fn Style.can_write(self, value: Int) -> Bool { self is :digits(_) or 0 <= value < 128 }
+
 // The values go from `first` toward `last`, which may be up or down, and don't pass it.
 pub data Range { first: Number, last: Number, step: Step, style: Style }
   where style is :digits(_) or (0 <= first < 128 and 0 <= last < 128)
@@ -112,6 +114,10 @@ pub fn Style.write(self, value: Number, edit out: Text) {
 }
 
 pub fn Style.written(self, value: Number) -> Text {
+  proved require @can_write(value)
+  claim not result.is_empty()
+  claim never panics
+
   var written = ""
   @write(value, edit written)
   written
@@ -120,6 +126,9 @@ pub fn Style.written(self, value: Number) -> Text {
 // Writes the range with its braces. It reads back with the same values, unless it's padded and one
 // of its ends is wider than the padding.
 pub fn Range.written(self) -> Text {
+  claim not result.is_empty()
+  claim never panics
+
   step = if @step == 1 { "" } else { "..{@step}" }
   "\{{@style.written(@first)}..{@style.written(@last)}{step}\}"
 }

@@ -12,7 +12,7 @@ import ./range { Range }
 
 // The characters that need a backslash to be part of a name. Two dots don't, since they only mean a
 // range when they're all alone between braces.
-const special = ascii_set(`{},\`)
+pub const special = ascii_set(`{},\`)
 
 // The empty expression has no names, so the empty name needs another spelling when it's alone.
 const lone_empty_name = `{}`
