@@ -1,15 +1,28 @@
 // Finds runs of numbers or letters, such as 01, 02, 03 or sda, sdb, sdc, and writes them as ranges.
 
 import ./pieces { Pieces, Term }
-import ./range { Number, Range, Style }
+import ./range { Number, Range, Step, Style }
 
 // Replaces each run among the terms that are a single number or word.
 pub fn gather(edit pieces: Pieces, take terms: List<Term>) -> List<Term> {
+  proved require pieces.has_all(terms)
+  claim pieces.count() >= (old pieces).count() and pieces.has_all(result)
+  claim terms.is_empty() or not result.is_empty()
+  claim never panics
+  claim terminates
+
   if terms.size < 3 { return terms }
 
   var numerals = List<Numeral>(), letters_by_stem = Map<Text, List<Number>>()
   var gathered = List<Term>(), total = terms.size
-  for term in take terms {
+  for at, term in take terms {
+    invariant pieces.has_all(gathered)
+    invariant every _, letters in letters_by_stem {
+      letters.size > 0 and every letter in letters { 0 <= letter < 128 }
+    }
+
+    invariant at == 0 or gathered.size + numerals.size + letters_by_stem.size > 0
+
     [piece] = term else {
       gathered.push(term)
       continue
@@ -27,7 +40,12 @@ pub fn gather(edit pieces: Pieces, take terms: List<Term>) -> List<Term> {
   }
 
   gathered.append(number_terms(edit pieces, numerals, total))
+  spec has_some = gathered.size > 0
   for stem, letters in letters_by_stem {
+    invariant pieces.count() >= (old pieces).count() and pieces.has_all(gathered)
+    invariant gathered.size > 0
+      or (not has_some and every other, _ in letters_by_stem { _rest.has(other) })
+
     series = Series { stem, style: :letter, values: letters.sorted() }
     gathered.append(series.terms(edit pieces, total))
   }
@@ -39,6 +57,10 @@ type Numeral { value: Number, width: Size, is_padded: Bool }
 
 // A number such as 10 can carry on from 9 or from 09, so both ways are tried.
 fn number_terms(edit pieces: Pieces, numerals: [Numeral], total: Size) -> List<Term> {
+  claim pieces.count() >= (old pieces).count() and pieces.has_all(result)
+  claim numerals.is_empty() or not result.is_empty()
+  claim never panics
+
   apart = terms_by_width(edit pieces, numerals, total, numeral => numeral.is_padded)
   widths = Set.of(numerals.filter(numeral => numeral.is_padded).map(numeral => numeral.width))
   if widths.is_empty() { return apart }
@@ -54,8 +76,15 @@ fn terms_by_width(
   total: Size,
   keeps_width: fn(Numeral) -> Bool,
 ) -> List<Term> {
+  claim pieces.count() >= (old pieces).count() and pieces.has_all(result)
+  claim numerals.is_empty() or not result.is_empty()
+
   var terms = List<Term>()
-  for width, members in numerals.group_by(each => if keeps_width(each) { each.width } else { 0 }) {
+  by_width = numerals.group_by(each => if keeps_width(each) { each.width } else { 0 })
+  for width, members in by_width {
+    invariant pieces.count() >= (old pieces).count() and pieces.has_all(terms)
+    invariant terms.size > 0 or every other, _ in by_width { _rest.has(other) }
+
     values = members.map(numeral => numeral.value).sorted()
     terms.append(Series { stem: "", style: :digits(width), values }.terms(edit pieces, total))
   }
@@ -65,11 +94,22 @@ fn terms_by_width(
 
 // Fields that have the same stem, followed by distinct values in rising order.
 type Series { stem: Text, style: Style, values: List<Number> }
+  claim every value in @values { @style.can_write(value) }
 
 // `total` is how many alternatives there are, in this series and beside it.
 fn Series.terms(self, edit pieces: Pieces, total: Size) -> List<Term> {
+  claim pieces.count() >= (old pieces).count() and pieces.has_all(result)
+  claim @values.is_empty() or not result.is_empty()
+  claim never panics
+  claim terminates
+
   var terms = List<Term>(), rest = @values[..]
   while not rest.is_empty() {
+    decreases rest.size
+    invariant pieces.count() >= (old pieces).count() and pieces.has_all(terms)
+    invariant every value in rest { @style.can_write(value) }
+    invariant rest.size == @values.size or not terms.is_empty()
+
     if leading_run(rest, @style) is some(run) and @is_worth_a_range(run, total) {
       stem = pieces.term_of(@stem)
       terms.push(stem + [pieces.range(run)])
@@ -84,9 +124,17 @@ fn Series.terms(self, edit pieces: Pieces, total: Size) -> List<Term> {
 }
 
 fn Series.is_worth_a_range(self, run: Range, total: Size) -> Bool {
+  proved require run.style == @style
+  claim never panics
+
   // A run of all the alternatives also saves the braces that would go around them.
-  var list_size = if run.size() == total { 1 } else { -1 }
-  for index in 0..run.size() { list_size += @written(run.value(index)).size + 1 }
+  var list_size: i128 = if run.size() == total { 1 } else { -1 }
+  for index in 0..run.size() {
+    invariant -1 <= list_size <= 1 + (index << 57)
+
+    list_size += @written(run.value(index)).size + 1
+  }
+
   @stem.size + run.written().size <= list_size
 }
 
@@ -94,10 +142,18 @@ fn Series.written(self, value: Number) -> Text { @stem + @style.written(value) }
 
 // Returns the evenly spaced values at the front, if there are enough of them to be a pattern.
 fn leading_run(values: [Number], style: Style) -> Range? {
+  proved require every value in values { style.can_write(value) }
+  claim if result is some(run) { run.style == style and run.size() <= values.size }
+  claim never panics
+
   [first, second, ..] = values else return none
-  step = second - first
+  step = try Step.of(second - first)
   var size = 2
-  while size < values.size and values[size] - values[size - 1] == step { size += 1 }
+  while size < values.size and values[size] - values[size - 1] == step {
+    invariant 2 <= size <= values.size and values[size - 1] - first == (size - 1) * step
+
+    size += 1
+  }
 
   is_pattern = if step == 1 { size >= 3 } else { size >= 4 and style is not :letter }
   if is_pattern { Range { first, last: values[size - 1], step, style } } else { none }
