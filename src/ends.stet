@@ -14,5 +14,9 @@ pub fn End.piece_of(self, term: [Piece]) -> Piece? {
 
 // Returns the term with other pieces in place of the one at this end.
 pub fn End.replace_piece(self, term: [Piece], parts: [Piece]) -> Term {
+  proved require not term.is_empty()
+  claim result.size == term.size - 1 + parts.size
+  claim every piece in result { term.has(piece) or parts.has(piece) }
+
   if self is :front { parts + term[1..] } else { term[..term.size - 1] + parts }
 }

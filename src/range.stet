@@ -115,7 +115,7 @@ pub fn Style.write(self, value: Number, edit out: Text) {
 
 pub fn Style.written(self, value: Number) -> Text {
   proved require @can_write(value)
-  claim not result.is_empty()
+  claim not result.is_empty() and every byte in result.bytes { byte < 128 }
   claim never panics
 
   var written = ""
