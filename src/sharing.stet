@@ -11,24 +11,45 @@ const deepest = 64
 
 // Returns one term for the names of all these terms, which have no names in common.
 pub fn join(edit pieces: Pieces, terms: [Term]) -> Term {
+  proved require not terms.is_empty() and pieces.has_all(terms)
+  claim pieces.count() >= (old pieces).count() and pieces.has(result)
+  claim never panics except ["deep recursion"]
+  claim terminates
+
   // Sharing at one end can spoil it at the other, so each end gets a turn at going first.
   from_front = join_from(edit pieces, terms, :front, 0)
   from_back = join_from(edit pieces, terms, :back, 0)
   if pieces.size(from_back) < pieces.size(from_front) { from_back } else { from_front }
 }
 
-// allow(may-not-terminate): The recursion stops at `deepest`. Each pass of the loop leaves fewer
-// terms, or opens the lone groups, which no merge makes.
 fn join_from(edit pieces: Pieces, take terms: List<Term>, first: End, depth: Int) -> Term {
+  require 0 <= depth <= deepest
+  decreases 3 * (deepest - depth) + 2
+  proved require not terms.is_empty() and pieces.has_all(terms)
+  claim pieces.count() >= (old pieces).count() and pieces.has(result)
+  claim never panics except ["deep recursion"]
+  claim terminates
+
+  var has_opened = false
   while terms.size > 1 and depth < deepest {
+    decreases (if has_opened { 0 } else { 1 }, terms.size)
+    invariant pieces.count() >= (old pieces).count() and pieces.has_all(terms) and terms.size > 0
+
     count = terms.size
-    for end in [first, first.opposite()] { terms = share(edit pieces, terms, end, depth) }
+    for end in [first, first.opposite()] {
+      invariant pieces.count() >= (old pieces).count() and pieces.has_all(terms) and terms.size > 0
+
+      terms = share(edit pieces, terms, end, depth)
+    }
+
     terms = runs.gather(edit pieces, terms)
     if terms.size < count { continue }
 
-    // A group can be shared whole, so it's only opened once that has been tried.
-    if terms.any(term => pieces.lone_group(term) is not none) {
-      terms = terms.flat_map(term => (pieces.lone_group(term) else [term]).list())
+    // A group can be shared whole, so it's only opened once that has been tried. Once is enough,
+    // since no merge makes a lone group.
+    if not has_opened and terms.any(term => pieces.lone_group(term) is not none) {
+      terms = with_groups_opened(pieces, terms)
+      has_opened = true
       continue
     }
 
@@ -38,24 +59,58 @@ fn join_from(edit pieces: Pieces, take terms: List<Term>, first: End, depth: Int
     }
 
     for end in [first, first.opposite()] {
+      invariant pieces.count() >= (old pieces).count() and pieces.has_all(terms) and terms.size > 0
+
       if cutting.cut_stems(edit pieces, edit terms, end) {
         terms = share(edit pieces, terms, end, depth)
       }
     }
 
-    if terms.size == count { break }
+    if terms.size >= count { break }
   }
 
   pieces.group(terms)
 }
 
+fn with_groups_opened(pieces: Pieces, terms: [Term]) -> List<Term> {
+  proved require pieces.has_all(terms)
+  claim result.size >= terms.size and pieces.has_all(result)
+  claim never panics
+
+  var opened = List<Term>()
+  for at, term in terms {
+    invariant opened.size >= at and pieces.has_all(opened)
+
+    if pieces.lone_group(term) is some(inner) { opened.extend(inner) } else { opened.push(term) }
+  }
+
+  opened
+}
+
 // Merges the terms that have the same piece at this end.
 fn share(edit pieces: Pieces, take terms: List<Term>, end: End, depth: Int) -> List<Term> {
+  require 0 <= depth < deepest
+  decreases 3 * (deepest - depth) + 1
+  proved require not terms.is_empty() and pieces.has_all(terms)
+  claim pieces.count() >= (old pieces).count() and pieces.has_all(result)
+  claim not result.is_empty()
+  claim never panics except ["deep recursion"]
+  claim terminates
+
   var clusters = Map<Piece?, List<Term>>()
-  for term in take terms { clusters.get_or_insert(end.piece_of(term), []).push(term) }
+  for at, term in take terms {
+    invariant at == 0 or clusters.size > 0
+    invariant every _, cluster in clusters { cluster.size > 0 and pieces.has_all(cluster) }
+
+    clusters.get_or_insert(end.piece_of(term), []).push(term)
+  }
 
   var merged = List<Term>()
-  for (_, cluster) in take clusters.into_list() {
+  for at, (_, cluster) in take clusters.into_list() {
+    invariant pieces.count() >= (old pieces).count()
+      and pieces.has_all(merged)
+      and merged.size == at
+
     merged.push(merge(edit pieces, cluster, end, depth))
   }
 
@@ -64,10 +119,20 @@ fn share(edit pieces: Pieces, take terms: List<Term>, end: End, depth: Int) -> L
 
 // The terms are trimmed in place, since a copy at each depth would multiply the memory by it.
 fn merge(edit pieces: Pieces, take cluster: List<Term>, end: End, depth: Int) -> Term {
+  require 0 <= depth < deepest
+  decreases 3 * (deepest - depth)
+  proved require not cluster.is_empty() and pieces.has_all(cluster)
+  claim pieces.count() >= (old pieces).count() and pieces.has(result)
+  claim never panics except ["deep recursion"]
+  claim terminates
+
   if cluster.size == 1 { return cluster.remove(0) }
 
   common = common_pieces(cluster, end)
-  for edit term in cluster {
+  for at, edit term in cluster {
+    invariant pieces.has_all(cluster)
+    invariant every later in at..cluster.size { cluster[later].size >= common.size }
+
     match end {
       :front => term.remove_range(0, common.size)
       :back => term.truncate(term.size - common.size)
@@ -79,8 +144,15 @@ fn merge(edit pieces: Pieces, take cluster: List<Term>, end: End, depth: Int) ->
 }
 
 fn common_pieces(cluster: [Term], end: End) -> Term {
+  proved require not cluster.is_empty()
+  claim every term in cluster { result.size <= term.size }
+  claim every piece in result { cluster[0].has(piece) }
+
   var common = cluster[0][..]
-  for term in cluster {
+  for at, term in cluster {
+    invariant every done in cluster[..at] { common.size <= done.size }
+    invariant every piece in common { cluster[0].has(piece) }
+
     common = if end is :front { common.common_prefix(term) } else { common.common_suffix(term) }
   }
 
