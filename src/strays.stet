@@ -3,17 +3,34 @@
 
 import ./pieces { Piece, Pieces, Term }
 
-// Neither list is empty.
 pub data Split { regulars: List<Term>, strays: List<Term> }
+
+pub spec fn is_part_of(part: [Term], rows: [Term]) -> Bool {
+  part.size > 0 and every row in part { rows.has(row) }
+}
 
 // A stray is over twice as rare as three quarters of the rows are. Returns none if there isn't one.
 pub fn split_off(pieces: Pieces, rows: [Term]) -> Split? {
+  proved require not rows.is_empty() and pieces.has_all(rows)
+  claim if result is some(split) {
+    is_part_of(split.regulars, rows) and is_part_of(split.strays, rows)
+  }
+
+  claim never panics
+  claim terminates
+
   rarities = rarities_of(pieces, rows)
   usual = rarities.sorted()[(rows.size - 1) * 3 / 4]
-  if rarities.all(rarity => rarity <= 2.0 * usual) { return none }
+  regulars = rarities.count(rarity => rarity <= 2.0 * usual)
+  if not 0 < regulars < rows.size { return none }
 
   var split = Split { regulars: [], strays: [] }
   for at, row in rows {
+    invariant split.regulars.size == rarities[..at].count(rarity => rarity <= 2.0 * usual)
+    invariant split.regulars.size + split.strays.size == at
+    invariant every each in split.regulars { rows.has(each) }
+    invariant every each in split.strays { rows.has(each) }
+
     if rarities[at] <= 2.0 * usual { split.regulars.push(row) } else { split.strays.push(row) }
   }
 
@@ -24,9 +41,16 @@ pub fn split_off(pieces: Pieces, rows: [Term]) -> Split? {
 // rarest value, compared with that column's commonest. Only rows of one layout have columns in
 // common, and a layout can be rare too.
 fn rarities_of(pieces: Pieces, rows: [Term]) -> List<F64> {
+  proved require not rows.is_empty() and pieces.has_all(rows)
+  claim result.size == rows.size
+  claim never panics
+
   var rarities = List.filled(rows.size, 1.0)
   var layouts = Map<List<Slot>, List<Size>>()
   for at, row in rows {
+    invariant at == 0 or layouts.size > 0
+    invariant every layout, members in layouts { have_size(rows, members, layout.size) }
+
     layouts.get_or_insert(row.map(piece => slot_of(pieces, piece)), []).push(at)
   }
 
@@ -36,27 +60,45 @@ fn rarities_of(pieces: Pieces, rows: [Term]) -> List<F64> {
     if members.size == 1 { continue }
 
     for column, slot in layout {
-      if slot is :mark(_) { continue }
-      var counts = Map<Piece, Int>()
-      for at in members { counts.increment(rows[at][column]) }
-      commonest = counts.values().max() else panic("a layout has rows")
-      for at in members {
-        rarities[at] = max(rarities[at], F64(commonest) / F64(counts[rows[at][column]]))
-      }
+      if slot is not :fixed(_) { note_rare_values(rows, members, column, edit rarities) }
     }
   }
 
   rarities
 }
 
+// There are some members, and each is the position of a row of this size.
+spec fn have_size(rows: [Term], members: [Size], size: Int) -> Bool {
+  members.size > 0 and every at in members { at < rows.size and rows[at].size == size }
+}
+
+// Makes each member at least as rare as its value in this column is.
+fn note_rare_values(rows: [Term], members: [Size], column: Size, edit rarities: [F64]) {
+  proved require rarities.size == rows.size and not members.is_empty()
+  proved require every at in members { at < rows.size and column < rows[at].size }
+  claim never panics
+
+  var counts = Map<Piece, Int>()
+  for position, at in members {
+    invariant every done in members[..position] { counts.has(rows[done][column]) }
+
+    counts.increment(rows[at][column])
+  }
+
+  prove counts.has(rows[members[0]][column])
+  commonest = counts.values().max() else panic("a layout has rows")
+  for at in members {
+    rarities[at] = max(rarities[at], F64(commonest) / F64(counts[rows[at][column]]))
+  }
+}
+
 // A row's layout is its marks, and where it has words and numbers between them.
-type Slot = word | number | mark(Piece)
+type Slot = word | number | fixed(Piece)
 
 fn slot_of(pieces: Pieces, piece: Piece) -> Slot {
   match pieces.form(piece) {
     :word => :word
     :number(_) => :number
-    :mark => :mark(piece)
-    :range(_) | :group(_) => panic("a row is a single name")
+    :mark | :range(_) | :group(_) => :fixed(piece)
   }
 }
