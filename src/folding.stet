@@ -10,8 +10,18 @@ import ./strays
 
 // The names are distinct, and there's at least one.
 pub fn compact_expression(names: [Str]) -> Text {
-  var pieces = Pieces()
-  rows = names.map(name => pieces.term_of(name))
+  proved require not names.is_empty()
+  claim never panics except ["deep recursion"]
+  claim terminates
+
+  var pieces = Pieces(), rows = List<Term>()
+  rows.reserve(names.size)
+  for at, name in names {
+    invariant rows.size == at and pieces.has_all(rows)
+
+    rows.push(pieces.term_of(name))
+  }
+
   split = strays.split_off(pieces, rows)
   var folded = fold_rows(edit pieces, rows)
 
@@ -29,12 +39,28 @@ pub fn compact_expression(names: [Str]) -> Text {
 }
 
 fn fold_rows(edit pieces: Pieces, take rows: List<Term>) -> Term {
+  proved require not rows.is_empty() and pieces.has_all(rows)
+  claim pieces.count() >= (old pieces).count() and pieces.has(result)
+  claim never panics except ["deep recursion"]
+  claim terminates
+
   var families = Map<List<Piece?>, List<Term>>()
-  for row in take rows {
+  for at, row in take rows {
+    invariant at == 0 or families.size > 0
+    invariant every key, family in families {
+      family.size > 0 and pieces.has_all(family) and every each in family { each.size == key.size }
+    }
+
     families.get_or_insert(without_numbers(pieces, row), []).push(row)
   }
 
-  terms = families.map((_, family) => grids.fold_family(edit pieces, family))
+  var terms = List<Term>()
+  for at, (_, family) in families.into_list() {
+    invariant pieces.count() >= (old pieces).count() and pieces.has_all(terms) and terms.size == at
+
+    terms.push(grids.fold_family(edit pieces, family))
+  }
+
   sharing.join(edit pieces, terms)
 }
 

@@ -138,7 +138,11 @@ fn Series.is_worth_a_range(self, run: Range, total: Size) -> Bool {
   @stem.size + run.written().size <= list_size
 }
 
-fn Series.written(self, value: Number) -> Text { @stem + @style.written(value) }
+fn Series.written(self, value: Number) -> Text {
+  proved require @style.can_write(value)
+
+  @stem + @style.written(value)
+}
 
 // Returns the evenly spaced values at the front, if there are enough of them to be a pattern.
 fn leading_run(values: [Number], style: Style) -> Range? {
