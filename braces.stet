@@ -23,6 +23,8 @@ pub fn fold(names: [Str]) -> Text {
   claim every name in names { names_of(result).count_of(name.bytes) == 1 }
   claim every name in names_of(result) { bytes_of(names).has(name) }
   claim result.size <= syntax.plain_list_size(sorted_set(names))
+  claim never panics except ["deep recursion"]
+  claim terminates
 
   set = sorted_set(names)
   prove every name in names { bytes_of(set).count_of(name.bytes) == 1 } by {
@@ -45,15 +47,19 @@ fn fold_set(names: [Str]) -> Text {
   claim has_exactly(result, names)
   claim result.size <= syntax.plain_list_size(names)
 
-  var expression = syntax.plain_list(names)
-  if names.size > 1 {
-    compact = folding.compact_expression(names)
-    if compact.size <= expression.size { expression = compact }
-  }
+  if names.size <= 1 { return syntax.plain_list(names) }
+  accept_or_list(folding.compact_expression(names), names)
+}
 
-  // A wrong expression could send a command to the wrong machines, so none is returned unchecked.
-  if not expands_to(expression, names) { panic("a folded expression has exactly its names") }
-  expression
+// The search isn't proved to be right, and a wrong expression could send a command to the wrong
+// machines. So what it proposes is only used once it's been checked. The plain list is always
+// right, and hides a slip in the search, so tests/folding.tests looks at the proposals themselves.
+fn accept_or_list(take proposed: Text, names: [Str]) -> Text {
+  claim has_exactly(result, names)
+  claim result.size <= syntax.plain_list_size(names)
+
+  plain = syntax.plain_list(names)
+  if proposed.size <= plain.size and expands_to(proposed, names) { proposed } else { plain }
 }
 
 fn sorted_set(names: [Str]) -> List<Str> {
@@ -98,6 +104,7 @@ pub fn escape(name: Str) -> Text {
   claim result == syntax.escaped_bytes(name)
   claim name.is_empty() or stands_for(result, [name.bytes])
   claim never panics
+  claim terminates
 
   proof if name.size > 0 { syntax.escaped_name_reads_back(name) }
   syntax.escape(name)

@@ -17,7 +17,7 @@ fn fold_a_million_names() {
   check("a million names", names.size == 1_000_000 and braces.fold(names) == expression)
 }
 
-// `fold` panics if its answer has the wrong names, so these only have to look at its size.
+// `fold` falls back to the plain list if its search goes wrong, so these only have to be shorter.
 fn fold_awkward_names() {
   var rng = random.new(2)
   scattered = List.filled_by(100_000, _ => "10.{rng.below(256)}.{rng.below(256)}.{rng.below(256)}")
@@ -27,7 +27,7 @@ fn fold_awkward_names() {
   check("a deep chain", braces.fold(chain).size < chain.join(",").size)
 
   long = List.filled_by(5, _ => List.filled_by(50_000, _ => "{rng.below(3)}").join("-"))
-  check("long names", braces.fold(long).size <= long.join(",").size)
+  check("long names", braces.fold(long).size < long.join(",").size)
 }
 
 fn expand_huge_expressions() {

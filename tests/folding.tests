@@ -1,5 +1,6 @@
 import braces { fold }
 import random
+import ../src/folding
 import ./model
 
 fn plain_list_size(names: [Text]) -> Int {
@@ -14,6 +15,13 @@ fn expect_rules_hold(names: [Text]) {
   set = Set.of(names).keys().sorted()
   expect model.names_in(expression).sorted() == set
   expect expression.size <= plain_list_size(set)
+
+  // `fold` would put the plain list in place of a wrong proposal, so that's looked at directly.
+  if set.size > 1 {
+    proposed = folding.compact_expression(set)
+    expect model.names_in(proposed).sorted() == set
+    expect expression == proposed or proposed.size > plain_list_size(set)
+  }
 
   var shuffled = names + names[..names.size / 2], rng = random.new(u64(names.size))
   rng.shuffle(edit shuffled)
