@@ -3,6 +3,9 @@
 
 pub module
 
+// Expressions and names come from outside, so every guard in the package has to be proved.
+must not panic
+
 import big
 import ./src/counting
 import ./src/folding

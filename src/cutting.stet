@@ -72,6 +72,8 @@ spec fn keeps_ends(before: [Term], after: [Term]) -> Bool {
 
 // Returns the least that another field has to share with this one, in whole characters.
 fn stem_of(pieces: Pieces, piece: Piece, end: End) -> Str? {
+  proved require piece < pieces.count()
+
   shortest = match pieces.form(piece) {
     :word => shortest_word_stem
     :number(_) => shortest_number_stem

@@ -65,5 +65,7 @@ fn fold_rows(edit pieces: Pieces, take rows: List<Term>) -> Term {
 }
 
 fn without_numbers(pieces: Pieces, row: Term) -> List<Piece?> {
+  proved require pieces.has(row)
+
   row.map(piece => if pieces.form(piece) is :number(_) { none } else { some(piece) })
 }

@@ -187,4 +187,8 @@ fn Chains.of(edit self, items: [T]) -> Chain {
   chain
 }
 
-fn Chains.link(self, chain: Chain) -> read Link<T>? { @lengths.key_at(try chain) }
+fn Chains.link(self, chain: Chain) -> read Link<T>? {
+  proved require chain is none or (chain is some(at) and at < @lengths.size)
+
+  @lengths.key_at(try chain)
+}

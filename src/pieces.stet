@@ -175,10 +175,6 @@ fn Pieces.sort(self, edit terms: List<Term>) {
   claim terms.size == old terms.size and @has_all(terms)
   claim never panics
 
-  prove every term in terms {
-    every at in 0..term.size { term[at] < @entries.size }
-  }
-
   terms.sort_with((a, b) => @comes_before(a, b))
   proof permutation_all(terms, old terms, term => @has(term))
 }
@@ -186,11 +182,15 @@ fn Pieces.sort(self, edit terms: List<Term>) {
 fn Pieces.comes_before(self, a: [Piece], b: [Piece]) -> Bool {
   same = a.common_prefix(b).size
   if same == a.size or same == b.size { return a.size < b.size }
+
+  // `sort` is only given known pieces, so this never applies. But without it, the proof has to
+  // follow that fact through std's sort, which takes minutes.
+  if max(a[same], b[same]) >= @entries.size { return false }
   @rank(a[same]) < @rank(b[same])
 }
 
 fn Pieces.rank(self, piece: Piece) -> (Int, Str, Str) {
-  require piece < @entries.size
+  proved require piece < @count()
   claim never panics
 
   first = @entries.value_at(piece).first
@@ -198,9 +198,17 @@ fn Pieces.rank(self, piece: Piece) -> (Int, Str, Str) {
   (value, @written(first), @written(piece))
 }
 
-pub fn Pieces.form(self, piece: Piece) -> read Form { @entries.value_at(piece).form }
+pub fn Pieces.form(self, piece: Piece) -> read Form {
+  proved require piece < @count()
 
-pub fn Pieces.written(self, piece: Piece) -> Str { @entries.key_at(piece) }
+  @entries.value_at(piece).form
+}
+
+pub fn Pieces.written(self, piece: Piece) -> Str {
+  proved require piece < @count()
+
+  @entries.key_at(piece)
+}
 
 fn Pieces.written_term(self, term: [Piece]) -> Text {
   proved require @has(term)
@@ -237,6 +245,7 @@ pub fn Pieces.list_size(self, terms: [Term]) -> i128 {
 // Returns a term's alternatives, if it's a group with nothing before or after it.
 pub fn Pieces.lone_group(self, term: [Piece]) -> [Term]? {
   from self
+  proved require @has(term)
 
   if term is [piece] and @form(piece) is :group(alternatives) { alternatives } else { none }
 }

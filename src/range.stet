@@ -107,6 +107,8 @@ pub fn Range.write(self, index: Int, edit out: Text) {
 }
 
 pub fn Style.write(self, value: Number, edit out: Text) {
+  proved require @can_write(value)
+
   match self {
     :digits(width) => out.add_padded(value, width)
     :letter => out.push(Ascii.of(value) else panic("a range of letters is in ASCII"))

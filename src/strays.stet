@@ -96,6 +96,8 @@ fn note_rare_values(rows: [Term], members: [Size], column: Size, edit rarities: 
 type Slot = word | number | fixed(Piece)
 
 fn slot_of(pieces: Pieces, piece: Piece) -> Slot {
+  proved require piece < pieces.count()
+
   match pieces.form(piece) {
     :word => :word
     :number(_) => :number
