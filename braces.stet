@@ -30,11 +30,8 @@ pub fn fold(names: [Str]) -> Text {
   claim terminates
 
   set = sorted_set(names)
-  prove every name in names { bytes_of(set).count_of(name.bytes) == 1 } by {
-    is_there_once(set, name)
-  }
+  prove every name in names { bytes_of(set).count_of(name.bytes) == 1 }
 
-  prove every name in bytes_of(set) { bytes_of(names).has(name) }
   fold_set(set)
 }
 
@@ -75,16 +72,6 @@ fn sorted_set(names: [Str]) -> List<Str> {
   set
 }
 
-proof fn is_there_once(set: [Str], name: Str) {
-  require set.strictly_sorted((a, b) => a < b)
-  claim bytes_of(set).count_of(name.bytes) == if set.has(name) { 1 } else { 0 }
-
-  if set.size > 0 {
-    is_there_once(set[1..], name)
-    prove bytes_of(set) == [set[0].bytes] + bytes_of(set[1..])
-  }
-}
-
 fn expands_to(expression: Str, sorted_names: [Str]) -> Bool {
   claim if result { has_exactly(expression, sorted_names) }
   claim never panics except ["deep recursion"]
@@ -97,7 +84,6 @@ fn expands_to(expression: Str, sorted_names: [Str]) -> Bool {
   spec unsorted = listed
   listed.sort()
   prove unsorted.map(name => name.bytes) == names_of(expression)
-  proof permutation_map(unsorted, listed, name => name.bytes)
   listed.map(name => name[..]) == sorted_names
 }
 

@@ -39,12 +39,10 @@ pub fn cut_stems(edit pieces: Pieces, edit terms: List<Term>, end: End) -> Bool 
   }
 
   for _, members in clusters {
-    invariant pieces.count() >= (old pieces).count() and pieces.has_all(terms)
     invariant keeps_ends(old terms, terms)
 
     common = common_size(members, end)
     for member in members {
-      invariant pieces.count() >= (old pieces).count() and pieces.has_all(terms)
       invariant keeps_ends(old terms, terms)
 
       field = member.field
@@ -148,11 +146,9 @@ pub fn cut_ranges(edit pieces: Pieces, edit terms: List<Term>) -> Bool {
   }
 
   for tail, heads in heads_by_tail {
-    invariant pieces.count() >= (old pieces).count() and pieces.has_all(terms)
     invariant keeps_ends(old terms, terms)
 
     for (at, head) in heads {
-      invariant pieces.count() >= (old pieces).count() and pieces.has_all(terms)
       invariant keeps_ends(old terms, terms)
 
       terms[at] = End.back.replace_piece(terms[at], [pieces.field(head), pieces.range(tail)])

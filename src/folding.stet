@@ -16,11 +16,7 @@ pub fn compact_expression(names: [Str]) -> Text {
 
   var pieces = Pieces(), rows = List<Term>()
   rows.reserve(names.size)
-  for at, name in names {
-    invariant rows.size == at and pieces.has_all(rows)
-
-    rows.push(pieces.term_of(name))
-  }
+  for name in names { rows.push(pieces.term_of(name)) }
 
   split = strays.split_off(pieces, rows)
   var folded = fold_rows(edit pieces, rows)

@@ -177,12 +177,7 @@ fn Chains.of(edit self, items: [T]) -> Chain {
   claim never panics
 
   var chain: Chain = none
-  for at, item in items {
-    invariant @extends(old self) and @has(chain, at)
-    invariant every link, _ in @lengths { (old @lengths).has(link) or items.has(link.item) }
-
-    chain = @add(chain, item)
-  }
+  for item in items { chain = @add(chain, item) }
 
   chain
 }

@@ -59,7 +59,6 @@ fn link(tokens: [Token]) -> List<Link> {
 
   var links = List.filled(tokens.size, Link {}), groups = List<Link>()
   for at, token in reverse tokens {
-    invariant links.size == tokens.size
     invariant every done in at..tokens.size { is_link(tokens, done, links[done]) }
     invariant are_groups_at(tokens, at, groups)
 

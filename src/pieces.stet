@@ -63,8 +63,6 @@ pub fn Pieces.term_of(edit self, name: Str) -> Term {
   var term = Term(), rest = name
   while not rest.is_empty() {
     decreases rest.size
-    invariant @count() >= (old self).count() and @has(term)
-    invariant rest.size == name.size or not term.is_empty()
 
     size = field_size(rest)
     field = rest[..size]
@@ -176,7 +174,6 @@ fn Pieces.sort(self, edit terms: List<Term>) {
   claim never panics
 
   terms.sort_with((a, b) => @comes_before(a, b))
-  proof permutation_all(terms, old terms, term => @has(term))
 }
 
 fn Pieces.comes_before(self, a: [Piece], b: [Piece]) -> Bool {

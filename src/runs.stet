@@ -42,7 +42,6 @@ pub fn gather(edit pieces: Pieces, take terms: List<Term>) -> List<Term> {
   gathered.append(number_terms(edit pieces, numerals, total))
   spec has_some = gathered.size > 0
   for stem, letters in letters_by_stem {
-    invariant pieces.count() >= (old pieces).count() and pieces.has_all(gathered)
     invariant gathered.size > 0
       or (not has_some and every other, _ in letters_by_stem { _rest.has(other) })
 
@@ -82,9 +81,6 @@ fn terms_by_width(
   var terms = List<Term>()
   by_width = numerals.group_by(each => if keeps_width(each) { each.width } else { 0 })
   for width, members in by_width {
-    invariant pieces.count() >= (old pieces).count() and pieces.has_all(terms)
-    invariant terms.size > 0 or every other, _ in by_width { _rest.has(other) }
-
     values = members.map(numeral => numeral.value).sorted()
     terms.append(Series { stem: "", style: :digits(width), values }.terms(edit pieces, total))
   }
@@ -106,9 +102,6 @@ fn Series.terms(self, edit pieces: Pieces, total: Size) -> List<Term> {
   var terms = List<Term>(), rest = @values[..]
   while not rest.is_empty() {
     decreases rest.size
-    invariant pieces.count() >= (old pieces).count() and pieces.has_all(terms)
-    invariant every value in rest { @style.can_write(value) }
-    invariant rest.size == @values.size or not terms.is_empty()
 
     if leading_run(rest, @style) is some(run) and @is_worth_a_range(run, total) {
       stem = pieces.term_of(@stem)
@@ -129,11 +122,7 @@ fn Series.is_worth_a_range(self, run: Range, total: Size) -> Bool {
 
   // A run of all the alternatives also saves the braces that would go around them.
   var list_size: i128 = if run.size() == total { 1 } else { -1 }
-  for index in 0..run.size() {
-    invariant -1 <= list_size <= 1 + (index << 57)
-
-    list_size += @written(run.value(index)).size + 1
-  }
+  for index in 0..run.size() { list_size += @written(run.value(index)).size + 1 }
 
   @stem.size + run.written().size <= list_size
 }

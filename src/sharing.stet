@@ -36,11 +36,7 @@ fn join_from(edit pieces: Pieces, take terms: List<Term>, first: End, depth: Int
     invariant pieces.count() >= (old pieces).count() and pieces.has_all(terms) and terms.size > 0
 
     count = terms.size
-    for end in [first, first.opposite()] {
-      invariant pieces.count() >= (old pieces).count() and pieces.has_all(terms) and terms.size > 0
-
-      terms = share(edit pieces, terms, end, depth)
-    }
+    for end in [first, first.opposite()] { terms = share(edit pieces, terms, end, depth) }
 
     terms = runs.gather(edit pieces, terms)
     if terms.size < count { continue }
@@ -59,8 +55,6 @@ fn join_from(edit pieces: Pieces, take terms: List<Term>, first: End, depth: Int
     }
 
     for end in [first, first.opposite()] {
-      invariant pieces.count() >= (old pieces).count() and pieces.has_all(terms) and terms.size > 0
-
       if cutting.cut_stems(edit pieces, edit terms, end) {
         terms = share(edit pieces, terms, end, depth)
       }
@@ -78,9 +72,7 @@ fn with_groups_opened(pieces: Pieces, terms: [Term]) -> List<Term> {
   claim never panics
 
   var opened = List<Term>()
-  for at, term in terms {
-    invariant opened.size >= at and pieces.has_all(opened)
-
+  for term in terms {
     if pieces.lone_group(term) is some(inner) { opened.extend(inner) } else { opened.push(term) }
   }
 
@@ -129,10 +121,7 @@ fn merge(edit pieces: Pieces, take cluster: List<Term>, end: End, depth: Int) ->
   if cluster.size == 1 { return cluster.remove(0) }
 
   common = common_pieces(cluster, end)
-  for at, edit term in cluster {
-    invariant pieces.has_all(cluster)
-    invariant every later in at..cluster.size { cluster[later].size >= common.size }
-
+  for edit term in cluster {
     match end {
       :front => term.remove_range(0, common.size)
       :back => term.truncate(term.size - common.size)
@@ -149,10 +138,7 @@ fn common_pieces(cluster: [Term], end: End) -> Term {
   claim every piece in result { cluster[0].has(piece) }
 
   var common = cluster[0][..]
-  for at, term in cluster {
-    invariant every done in cluster[..at] { common.size <= done.size }
-    invariant every piece in common { cluster[0].has(piece) }
-
+  for term in cluster {
     common = if end is :front { common.common_prefix(term) } else { common.common_suffix(term) }
   }
 

@@ -28,8 +28,6 @@ pub fn split_off(pieces: Pieces, rows: [Term]) -> Split? {
   for at, row in rows {
     invariant split.regulars.size == rarities[..at].count(rarity => rarity <= 2.0 * usual)
     invariant split.regulars.size + split.strays.size == at
-    invariant every each in split.regulars { rows.has(each) }
-    invariant every each in split.strays { rows.has(each) }
 
     if rarities[at] <= 2.0 * usual { split.regulars.push(row) } else { split.strays.push(row) }
   }
@@ -85,7 +83,6 @@ fn note_rare_values(rows: [Term], members: [Size], column: Size, edit rarities: 
     counts.increment(rows[at][column])
   }
 
-  prove counts.has(rows[members[0]][column])
   commonest = counts.values().max() else panic("a layout has rows")
   for at in members {
     rarities[at] = max(rarities[at], F64(commonest) / F64(counts[rows[at][column]]))

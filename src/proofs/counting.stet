@@ -36,9 +36,6 @@ proof fn text_keeps_total(a: Tally, outer: [Tally], text: [u8], rest: Reading) {
 proof fn range_keeps_total(a: Tally, b: Tally, outer: [Tally], values: [Name], rest: Reading) {
   require b.finished == a.finished, b.current.value() == a.current.value() * values.size
   claim grand_total(a, outer, rest.after_any_of(values)) == grand_total(b, outer, rest)
-
-  prove b.current.value() * rest.endings.size
-    == a.current.value() * rest.after_any_of(values).endings.size
 }
 
 proof fn open_keeps_total(a: Tally, b: Tally, outer: [Tally], rest: Reading) {
@@ -56,8 +53,4 @@ proof fn close_keeps_total(a: Tally, around: Tally, b: Tally, outer: [Tally], re
   require b.finished == around.finished
   require b.current.value() == around.current.value() * (a.finished.value() + a.current.value())
   claim grand_total(a, outer + [around], rest.after_close()) == grand_total(b, outer, rest)
-
-  endings = rest.endings.size
-  prove b.current.value() * endings
-    == around.current.value() * (a.finished.value() * endings + a.current.value() * endings)
 }

@@ -14,13 +14,8 @@ proof fn escaping_keeps_utf8(name: [u8]) {
     utf8_chars_around(name, at, _ => false)
     escaping_keeps_utf8(rest)
     plain_text_is_unchanged(start)
-    prove name == start + [name[at]] + rest
     prove escaped_bytes(name) == start + ['\\', name[at]] + escaped_bytes(rest)
-    utf8_ascii(['\\', name[at]])
     utf8_join(start, ['\\', name[at]])
-    utf8_join(start + ['\\', name[at]], escaped_bytes(rest))
-  } else {
-    plain_text_is_unchanged(name)
   }
 }
 

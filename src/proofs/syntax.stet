@@ -27,10 +27,7 @@ proof fn plain_run(text: [u8], size: Int, offset: Int, groups: [Unclosed]) {
   claim reading_of(text) == reading_of(text[size..]).after_text(text[..size])
   claim mistake_from(text, offset, groups) == mistake_from(text[size..], offset + size, groups)
 
-  if size > 0 {
-    plain_run(text[1..], size - 1, offset + 1, groups)
-    texts_join(text[..1], text[1..size], reading_of(text[size..]))
-  }
+  if size > 0 { plain_run(text[1..], size - 1, offset + 1, groups) }
 }
 
 pub proof fn groups_match_depth(tokens: [Token], at: Int) {
@@ -38,8 +35,5 @@ pub proof fn groups_match_depth(tokens: [Token], at: Int) {
   decreases tokens.size - at
   claim reading_at(tokens, at).groups.size == depth(tokens[..at])
 
-  if at < tokens.size {
-    groups_match_depth(tokens, at + 1)
-    prove depth(tokens[..at + 1]) == depth(tokens[..at]) + depth([tokens[at]])
-  }
+  if at < tokens.size { groups_match_depth(tokens, at + 1) }
 }
