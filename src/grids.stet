@@ -75,7 +75,7 @@ fn grids_of(edit pieces: Pieces, rows: [Term]) -> List<Term> {
 
     partials.clear()
     spec rights_before = rights
-    for at, (partial, values) in take columns.into_list() {
+    for at in 0..columns.size {
       invariant partials.size == at
         and are_columns(pieces, rights)
         and rights.extends(rights_before)
@@ -83,7 +83,9 @@ fn grids_of(edit pieces: Pieces, rows: [Term]) -> List<Term> {
         lefts.has(each.left, width - done - 1) and rights.has(each.right, done + 1)
       }
 
-      partials.push(Partial { ..partial, right: rights.add(partial.right, values.sorted()) })
+      partial = columns.key_at(at)
+      right = rights.add(partial.right, columns.value_at(at).sorted())
+      partials.push(Partial { ..partial, right })
     }
   }
 
