@@ -18,6 +18,8 @@
 6. The count is exactly how many names would be listed, and neither counting nor listing builds
    them all at once.
 7. A malformed expression is refused, with the place of the mistake, before any name is listed.
+8. An escaped name, and the plain escaped list, read back as the same names.
+9. No names and no expression, whoever wrote them, make a call panic or run forever.
 
 ## Other rules
 - A folded list is sorted with numbers first, by value, so 9 comes before 10.
@@ -29,3 +31,8 @@
   or more digits, as in `room{1..3}{01..16}`.
 - Names are compared byte by byte, so case and Unicode spelling both matter.
 - Sharing stops 64 levels down. Below that, names are listed in full.
+- If the search ever proposes an expression with the wrong names, `fold` returns the plain list.
+- Of several mistakes, the one reported is the first that a reader going from left to right could be
+  sure of. So an unclosed brace comes last, and it's the innermost one. In a range, the step is
+  looked at before the ends.
+- Leading zeros don't count toward a range's 18 digits, and a number can't have a plus sign.

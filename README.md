@@ -30,6 +30,9 @@ demo/main.stet is a longer example, which also handles a malformed expression.
 
 `expand` and `count` fail with a `SyntaxError`, which has the `problem` and its byte `offset`.
 
+Don't put one escaped name alone between braces, since that isn't a list: `{1..3}` would be read as
+a range. For a whole list, `fold` is safer, and it also handles the empty name.
+
 ## Expressions
 | Expression | Names |
 |-|-|
@@ -63,23 +66,39 @@ expression isn't safe to paste into a shell.
 | Numbers with and without zeros | `node{07,7}` |
 
 The expression is short, but not always the shortest possible. A grid of a million names folds in
-about 3 seconds and 600 MB, and a million random words in about 11. Listing ten million names takes
+about 3 seconds and 650 MB, and a million random words in about 11. Listing ten million names takes
 0.2 seconds, and under 1 MB.
 
 ## What's proved, checked and tested
-**Proved,** for every call that returns:
+**Proved,** for every input:
+- Expanding what `fold` returns gives exactly the names that it was passed, each once and byte for
+  byte, so 7 and 07 stay apart.
 - The same set of names gives the same expression, whatever their order and repeats.
 - The expression has no more bytes than the escaped names with commas between them. The empty name
   alone takes two, as `{}`.
-- Once a range has been read, it has as many values as fit between its ends, each one step further
-  from the first.
+- The plain escaped list reads back as the same names. So does one escaped name by itself, unless
+  it's empty.
+- `count` is exactly how many names `expand` lists, and the two refuse the same expressions with the
+  same error.
+- `expand` lists the names that src/meaning.stet defines, in its order. An expression is refused
+  just when that file finds a mistake in it, with that problem and offset, and before any name is
+  listed.
+- `fold`, `count`, `escape`, `expand` and each step of its iterator always end, and never panic.
 
-**Checked on every call:** `fold` expands its own answer, and panics if that doesn't give exactly
-the names that it was passed, each once and with its leading zeros. It's proved that no answer skips
-this check.
+**Where the proofs stop:**
+- They suppose that there's enough memory and stack, and that Stet's own libraries keep their
+  claims. They don't limit time or memory. Only `fold`'s search and the multiplying of huge counts
+  recurse, and both have a bounded depth.
+- The search for a short expression isn't proved to be right. Its proposal is **checked on every
+  call**, by a check that's proved to let no wrong one through, and `fold` returns the plain list if
+  it fails. So a slip in the search would give a longer answer, and never a wrong one.
 
 **Only tested:**
-- That `expand` and `count` read expressions correctly, and refuse malformed ones. They're compared
-  with a separate plain expander, on every short expression and on generated ones.
-- That `fold` finishes and passes its check, and finds the grids, runs and shared text.
-- That large inputs take little time (test/large.stet). Memory was measured by hand.
+- That src/meaning.stet is the syntax that's described above. The package is compared with a
+  separate plain expander, on every short expression and on generated ones, including the problem
+  and offset of each refusal, and ranges of 18 digits.
+- That `fold` is compact: the search's proposals are right, are accepted, and have the grids, runs
+  and shared text.
+- That escaped names can be put together with groups of your own.
+- That large inputs take little time (test/large.stet), and that counting and listing ten million
+  names takes under 2 MB (test/memory.stet). The memory for folding was measured by hand.

@@ -1,5 +1,5 @@
-// Rules that take several of the package's calls to state. None of them mentions how
-// src/meaning.stet defines an expression, so they hold even if that has a slip.
+// Rules that take several of the package's calls to state. They compare the real calls with each
+// other, so they don't depend on src/meaning.stet being the syntax that was intended.
 
 import ./braces { count, escape, expand, fold }
 import ./src/meaning
