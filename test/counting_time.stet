@@ -7,7 +7,8 @@ import unix { Process }
 
 data TooSlow { case: Text, micros: Int, unavoidable_micros: Int }
 
-const allowed_multiple = 5
+// Counting takes up to 5 times as long. Work that grew with the square would take 20 to 80 times.
+const allowed_multiple = 15
 const widest = `{1..999999999999999999}`
 
 fn cpu_micros() -> Int {
@@ -29,9 +30,18 @@ fn check(case: Str, expression: Str) {
   }
 }
 
+// Wraps a long product in the same layer, again and again, for a megabyte.
+fn check_layers(left: Str, right: Str) {
+  layers = 1_000_000 / (left.size + right.size)
+  check("{left} … {right}", left.repeat(layers) + widest.repeat(5_000) + right.repeat(layers))
+}
+
+// A layer multiplies the count or adds to it, from either side, inside a group or outside one.
 fn main() {
-  check(
-    "a long product, deep inside",
-    `{a,`.repeat(200_000) + widest.repeat(10_000) + `}`.repeat(200_000),
-  )
+  for left in ["", "a,", `{a,b}`, widest] {
+    for right in ["", ",a", `{4..4}`, widest] {
+      if left != "" or right != "" { check_layers(left, right) }
+      if left == "a," or right == ",a" { check_layers(`{` + left, right + `}`) }
+    }
+  }
 }
