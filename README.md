@@ -100,5 +100,6 @@ about 3 seconds and 650 MB, and a million random words in about 11. Listing ten 
 - That `fold` is compact: the search's proposals are right, are accepted, and have the grids, runs
   and shared text.
 - That escaped names can be put together with groups of your own.
-- That large inputs take little time (test/large.stet), and that counting and listing ten million
-  names takes under 2 MB (test/memory.stet). The memory for folding was measured by hand.
+- That large inputs take little time (test/large.stet), even where the count is huge
+  (test/counting_time.stet), and that counting and listing ten million names takes under 2 MB
+  (test/memory.stet). The memory for folding was measured by hand.

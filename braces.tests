@@ -14,6 +14,18 @@ test "a count is exact, however large" {
   expect count_text(`{a,b}`.repeat(64) + ",c") == "18446744073709551617"
 }
 
+// Long enough for changes to be put off, and then combined.
+test "a huge count is exact, whichever way it's built up" (layers: List<(u8, Bool)>) {
+  var expression = `{0..9}`.repeat(400), total = big.Nat.from_u64(10).pow(400)
+  for (digits, is_product) in layers {
+    (other, size) = ("x" + `{0..9}`.repeat(digits), big.Nat.from_u64(10).pow(digits))
+    expression = if is_product { expression + other } else { "\{{other},{expression}\}" }
+    total = if is_product { total.mul(size) } else { total.add(size) }
+  }
+
+  expect count(expression) == total
+}
+
 expect count(`{a,b`) fails SyntaxError { problem: :unclosed_brace, offset: 0 }
 
 fn listed(expression: Str) -> Text { expand(expression).list().join(" ") }

@@ -5,14 +5,15 @@ part proofs/counting
 import big { Nat }
 import ./meaning { Group, Name, Reading }
 import ./syntax { Token, depth, reading_at }
+import ./totals { Total }
 
 // A group that's partly counted: the total of its finished alternatives, and the names so far in
 // the one that's being read.
-type Tally { finished: Nat, current: Nat }
+type Tally { finished: Total, current: Total }
 
-fn Tally.new() -> Tally { Tally { finished: Nat.zero(), current: Nat.from_u64(1) } }
+fn Tally.new() -> Tally { Tally { finished: Total(0), current: Total(1) } }
 
-fn Tally.total(self) -> Nat { @finished.add(@current) }
+fn Tally.total(take self) -> Total { @finished.plus(@current) }
 
 pub fn count(tokens: [Token]) -> Nat {
   proved require tokens.size == 0 or syntax.is_one_group(tokens)
@@ -30,13 +31,13 @@ pub fn count(tokens: [Token]) -> Nat {
     spec outer_before = outer
     match token {
       :text(_) => {}
-      :range(range) => tally.current = tally.current.mul(Nat.from_u64(u64(range.size())))
+      :range(range) => tally.current = tally.current.times(Total(u64(range.size())))
       :open => outer.push(replace(edit tally, Tally()))
       :comma => tally = Tally { ..Tally(), finished: tally.total() }
       :close => {
         in_group = tally.total()
         tally = outer.pop() else panic("each close has its open")
-        tally.current = tally.current.mul(in_group)
+        tally.current = tally.current.times(in_group)
       }
     }
 
@@ -56,5 +57,5 @@ pub fn count(tokens: [Token]) -> Nat {
     }
   }
 
-  if tokens.is_empty() { Nat.zero() } else { tally.current }
+  if tokens.is_empty() { Nat.zero() } else { tally.current.nat() }
 }
