@@ -34,6 +34,10 @@ test "the plain list is used where braces would cost more than they save" {
   expect refolded(`a{1,2}`) == "a1,a2"
 }
 
+test "numbers are listed by value, in a plain list and however long they are" {
+  expect_folds_back(each("a9,a10", "79,89,99,109", "99999999999999999999,100000000000000000000,-x"))
+}
+
 test "a run of numbers is a range" {
   expect_folds_back(`node{1..3}`)
   expect_folds_back(`node{8..1200}`)
