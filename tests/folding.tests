@@ -16,12 +16,8 @@ fn expect_rules_hold(names: [Text]) {
   expect model.names_in(expression).sorted() == set
   expect expression.size <= plain_list_size(set)
 
-  // `fold` would put the plain list in place of a wrong proposal, so that's looked at directly.
-  if set.size > 1 {
-    proposed = folding.compact_expression(set)
-    expect model.names_in(proposed).sorted() == set
-    expect expression == proposed or proposed.size > plain_list_size(set)
-  }
+  // Only a slip in the search makes `fold` refuse its proposal, and the fallback would hide that.
+  if set.size > 1 { expect expression == folding.compact_expression(set) }
 
   var shuffled = names + names[..names.size / 2], rng = random.new(u64(names.size))
   rng.shuffle(edit shuffled)
@@ -91,6 +87,21 @@ test "the rules hold for runs of mixed widths" (runs: List<Run>) {
   }
 
   expect_rules_hold(names)
+}
+
+// A number of up to 27 digits.
+data Numeral { head: u8, zeros: u8, tail: u8 }
+
+test "a plain list has its numbers in order of value" (numerals: List<Numeral>) {
+  numbers =
+    numerals.map(each => "{Int(each.head) + 1}{"0".repeat(each.zeros % 24)}{each.tail % 10}")
+  start = each("", "a")
+  names = Set.of(numbers)
+    .keys()
+    .sorted_by(number => (number.size, number[..]))
+    .map(number => start + number)
+  expression = fold(names)
+  if not expression.has('{') { expect expression == names.join(",") }
 }
 
 type Coordinate = Int where 0 <= it <= 4
