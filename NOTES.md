@@ -22,7 +22,8 @@
 9. No names and no expression, whoever wrote them, make a call panic or run forever.
 
 ## Other rules
-- A folded list is sorted with numbers first, by value, so 9 comes before 10.
+- A folded list is sorted with numbers first, by value, so 9 comes before 10. An item with braces of
+  its own is placed by what it's written with first, so the expanded names may not be in order.
 - A run becomes a range if it has three values in a row, or four numbers with a larger step, and the
   range is no longer than listing them. Folding writes no falling or negative ranges, since a minus
   sign in a name is just a dash.

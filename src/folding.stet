@@ -7,6 +7,7 @@ import ./grids
 import ./pieces { Piece, Pieces, Term }
 import ./sharing
 import ./strays
+import ./syntax
 
 // The names are distinct, and there's at least one.
 pub fn compact_expression(names: [Str]) -> Text {
@@ -14,10 +15,8 @@ pub fn compact_expression(names: [Str]) -> Text {
   claim never panics except ["deep recursion"]
   claim terminates
 
-  var pieces = Pieces(), rows = List<Term>()
-  rows.reserve(names.size)
-  for name in names { rows.push(pieces.term_of(name)) }
-
+  var pieces = Pieces()
+  rows = rows_of(edit pieces, names)
   split = strays.split_off(pieces, rows)
   var folded = fold_rows(edit pieces, rows)
 
@@ -31,7 +30,22 @@ pub fn compact_expression(names: [Str]) -> Text {
     if pieces.size(apart) < pieces.size(folded) { folded = apart }
   }
 
-  pieces.expression(folded)
+  expression = pieces.expression(folded)
+  if expression.size <= syntax.plain_list(names).size { return expression }
+
+  // The braces cost more than they save, so the names are just listed, in a group's order.
+  listed = pieces.group(rows_of(edit pieces, names))
+  pieces.expression(listed)
+}
+
+fn rows_of(edit pieces: Pieces, names: [Str]) -> List<Term> {
+  claim pieces.count() >= (old pieces).count() and pieces.has_all(result)
+  claim result.size == names.size
+
+  var rows = List<Term>()
+  rows.reserve(names.size)
+  for name in names { rows.push(pieces.term_of(name)) }
+  rows
 }
 
 fn fold_rows(edit pieces: Pieces, take rows: List<Term>) -> Term {

@@ -186,13 +186,16 @@ fn Pieces.comes_before(self, a: [Piece], b: [Piece]) -> Bool {
   @rank(a[same]) < @rank(b[same])
 }
 
-fn Pieces.rank(self, piece: Piece) -> (Int, Str, Str) {
+// A number may be too long for an Int, so it's ranked by its digits, without the leading zeros.
+fn Pieces.rank(self, piece: Piece) -> (Int, Str, Str, Str) {
   proved require piece < @count()
   claim never panics
 
   first = @entries.value_at(piece).first
-  value = if @form(first) is :number(some(number)) { number } else { Int.max_value() }
-  (value, @written(first), @written(piece))
+  field = @written(first)
+  if @form(first) is not :number(_) { return (Int.max_value(), field, "", @written(piece)) }
+  significant = field[field.skip(0, "0")..]
+  (significant.size, significant, field, @written(piece))
 }
 
 pub fn Pieces.form(self, piece: Piece) -> read Form {
