@@ -94,6 +94,10 @@ test "names that stick out of a grid are split off" {
   expect_folds_back(`r{{1..4}-c{1..4}-n{01..16},2-c3-n40,3-c7-n02,9-c1-n05}`)
 }
 
+test "a name that sticks out of a grid of two rows is split off" {
+  expect_folds_back(`east-node200,{east,west}-node{003,017,022,048,051,076,090,104,131,150}`)
+}
+
 test "a long part of a word or a number is shared" {
   expect_folds_back(`backup{daily,weekly}`)
   expect_folds_back(`{,pre}production`)
