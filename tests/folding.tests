@@ -176,3 +176,25 @@ test "a complete grid of any labels is no longer than the product of its columns
     sets.map(set => if set.size == 1 { "{set[0]}" } else { `{` + set.join(",") + `}` }).join(".")
   expect fold(model.names_in(product)).size <= product.size
 }
+
+data Field { is_words: Bool, values: Axis }
+type Fields = List<Field> where 2 <= it.size <= 3
+
+// The extra name has a new value in one field, and the grid's first value in the others.
+test "an extra name costs a complete grid no more than listing it" (fields: Fields) {
+  words = ["api", "cache", "db", "mail", "web"]
+  columns = fields.map(field => field.values.map(value => {
+    if field.is_words { "{words[value % 5]}" } else { value.zero_pad(3) }
+  }))
+
+  var grid = columns[0]
+  for column in columns[1..] {
+    grid = grid.flat_map(start => column.map(value => "{start}-{value}"))
+  }
+
+  var extra = columns.map(column => column[0])
+  odd = each(0..fields.size)
+  extra[odd] = if fields[odd].is_words { "old" } else { "900" }
+  name = extra.join("-")
+  expect fold(grid + [name]).size <= "{fold(grid)},{name}".size
+}
