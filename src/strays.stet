@@ -9,7 +9,7 @@ pub spec fn is_part_of(part: [Term], rows: [Term]) -> Bool {
   part.size > 0 and every row in part { rows.has(row) }
 }
 
-// A stray is over twice as rare as three quarters of the rows are. Returns none if there isn't one.
+// A stray is rarer than three quarters of the rows are. Returns none if there isn't one.
 pub fn split_off(pieces: Pieces, rows: [Term]) -> Split? {
   proved require not rows.is_empty() and pieces.has_all(rows)
   claim if result is some(split) {
@@ -21,15 +21,20 @@ pub fn split_off(pieces: Pieces, rows: [Term]) -> Split? {
 
   rarities = rarities_of(pieces, rows)
   usual = rarities.sorted()[(rows.size - 1) * 3 / 4]
-  regulars = rarities.count(rarity => rarity <= 2.0 * usual)
+
+  // In a small grid, or one of two rows, no name can be over twice as rare as usual. But one extra
+  // name only makes the grid's own names 1.5 times as rare at most, so it still stands out.
+  has_clear_strays = rarities.any(rarity => rarity > 2.0 * usual)
+  limit = if has_clear_strays { 2.0 * usual } else { max(usual, 1.5) }
+  regulars = rarities.count(rarity => rarity <= limit)
   if not 0 < regulars < rows.size { return none }
 
   var split = Split { regulars: [], strays: [] }
   for at, row in rows {
-    invariant split.regulars.size == rarities[..at].count(rarity => rarity <= 2.0 * usual)
+    invariant split.regulars.size == rarities[..at].count(rarity => rarity <= limit)
     invariant split.regulars.size + split.strays.size == at
 
-    if rarities[at] <= 2.0 * usual { split.regulars.push(row) } else { split.strays.push(row) }
+    if rarities[at] <= limit { split.regulars.push(row) } else { split.strays.push(row) }
   }
 
   split

@@ -192,6 +192,9 @@ test "an extra name costs a complete grid no more than listing it" (fields: Fiel
     grid = grid.flat_map(start => column.map(value => "{start}-{value}"))
   }
 
+  // Among three names, either of two could be the extra one.
+  if Set.of(grid).size <= 2 { return }
+
   var extra = columns.map(column => column[0])
   odd = each(0..fields.size)
   extra[odd] = if fields[odd].is_words { "old" } else { "900" }
