@@ -8,6 +8,13 @@
   expression has no names, and `{}` is the escaped form of the empty name when it's alone.
 - **Does "compact" mean shortest?** It's taken to mean short and easy to read, so words and numbers
   are mostly kept whole, even where cutting one would save a byte.
+- **Must every grid be found?** A grid alone, or with one extra name, is. Two grids with values in
+  common, or a small one with several extras, can come back in more pieces than a person would
+  write. So can a grid whose values contain its separator. Finding more would take a slower search.
+- **Should a slip in the search be loud?** If it proposes the wrong names, `fold` quietly returns the
+  plain list, sorted by bytes. A panic would get the bug reported, but could stop the caller.
+- **Should `escape` escape two dots?** It doesn't, so a list that a caller builds from the one name
+  `1..3` is the range `{1..3}`. With the dots escaped, that would be refused, like any list of one.
 
 ## Rules that must always hold
 1. Expanding what I folded gives me exactly my names, each once, with none added or lost.
@@ -32,7 +39,6 @@
   or more digits, as in `room{1..3}{01..16}`.
 - Names are compared byte by byte, so case and Unicode spelling both matter.
 - Sharing stops 64 levels down. Below that, names are listed in full.
-- If the search ever proposes an expression with the wrong names, `fold` returns the plain list.
 - Of several mistakes, the one reported is the first that a reader going from left to right could be
   sure of. So an unclosed brace comes last, and it's the innermost one. In a range, the step is
   looked at before the ends.

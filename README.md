@@ -30,6 +30,9 @@ demo/main.stet is a longer example, which also handles a malformed expression.
 
 `expand` and `count` fail with a `SyntaxError`, which has the `problem` and its byte `offset`.
 
+A count doesn't say how long the names are. Each can be about as long as the expression, so limit
+its size too before you collect them.
+
 Don't put one escaped name alone between braces, since that isn't a list: `{1..3}` would be read as
 a range. For a whole list, `fold` is safer, and it also handles the empty name.
 
@@ -66,8 +69,9 @@ expression isn't safe to paste into a shell.
 | Numbers with and without zeros | `node{07,7}` |
 
 The expression is short, but not always the shortest possible. A grid of a million names folds in
-about 3 seconds and 650 MB, and a million random words in about 11. Listing ten million names takes
-0.2 seconds, and under 1 MB.
+about 3 seconds and 650 MB, and a million random words in about 11. Long names that nest deeply can
+take over 100 times their size in memory. Listing ten million names takes 0.2 seconds, and under
+1 MB.
 
 ## What's proved, checked and tested
 **Proved,** for every input:
