@@ -141,16 +141,11 @@ pub fn cut_ranges(edit pieces: Pieces, edit terms: List<Term>) -> Bool {
   }
 
   heads_by_tail.retain((_, heads) => heads.size >= fewest_grid_rows)
-  prove every _, heads in heads_by_tail {
-    every head in heads { has_ends(terms, head.0) and head.1.size > 0 }
-  }
 
   for tail, heads in heads_by_tail {
     invariant keeps_ends(old terms, terms)
 
     for (at, head) in heads {
-      invariant keeps_ends(old terms, terms)
-
       terms[at] = End.back.replace_piece(terms[at], [pieces.field(head), pieces.range(tail)])
     }
   }

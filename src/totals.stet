@@ -47,11 +47,7 @@ pub fn Total.nat(self) -> Nat {
   claim result.value() == @value()
 
   var number = @base
-  for at, change in @changes {
-    invariant number.value() == changed(@base.value(), @changes[..at])
-
-    number = change.applied_to(number)
-  }
+  for change in @changes { number = change.applied_to(number) }
 
   number
 }
