@@ -1,20 +1,7 @@
 # Notes
 
 ## Open questions
-- **What is "the plain escaped list"?** It could be `a,b` or `{a,b}`. The package takes the shorter,
-  `a,b`, so that the promise holds on both readings. A comma outside braces therefore separates
-  names, as in a host list, where a shell would keep it as text.
-- **How are no names, and the empty name alone, written?** Both would be an empty list. The empty
-  expression has no names, and `{}` is the escaped form of the empty name when it's alone.
-- **Does "compact" mean shortest?** It's taken to mean short and easy to read, so words and numbers
-  are mostly kept whole, even where cutting one would save a byte.
-- **Must every grid be found?** A grid alone, or with one extra name, is. Two grids with values in
-  common, or a small one with several extras, can come back in more pieces than a person would
-  write. So can a grid whose values contain its separator. Finding more would take a slower search.
-- **Should a slip in the search be loud?** If it proposes the wrong names, `fold` quietly returns the
-  plain list, sorted by bytes. A panic would get the bug reported, but could stop the caller.
-- **Should `escape` escape two dots?** It doesn't, so a list that a caller builds from the one name
-  `1..3` is the range `{1..3}`. With the dots escaped, that would be refused, like any list of one.
+None.
 
 ## Rules that must always hold
 1. Expanding what I folded gives me exactly my names, each once, with none added or lost.
@@ -27,8 +14,16 @@
 7. A malformed expression is refused, with the place of the mistake, before any name is listed.
 8. An escaped name, and the plain escaped list, read back as the same names.
 9. No names and no expression, whoever wrote them, make a call panic or run forever.
+10. A combined expression has exactly the names that I asked for, each once, or I get a refusal.
+11. Membership says yes just when expanding would list the name.
 
 ## Other rules
+- The plain escaped list is `a,b`, with no braces around it, and its length is in bytes.
+- Compact means short and easy to read, and not shortest. A grid alone, or with one extra name, is
+  found. Two grids with values in common, a small one with several extras, or one whose values
+  contain its separator can come back in more pieces than a person would write.
+- If the search proposes the wrong names, `fold` quietly returns the plain list, sorted by bytes.
+- `escape` leaves dots alone.
 - A folded list is sorted with numbers first, by value, so 9 comes before 10. An item with braces of
   its own is placed by what it's written with first, so the expanded names may not be in order.
 - A run becomes a range if it has three values in a row, or four numbers with a larger step, and the
@@ -43,3 +38,15 @@
   sure of. So an unclosed brace comes last, and it's the innermost one. In a range, the step is
   looked at before the ends.
 - Leading zeros don't count toward a range's 18 digits, and a number can't have a plus sign.
+- Membership and combining go by the names, byte for byte, however an expression spells them.
+- A combined answer of up to 100,000 names is the text that `fold` gives. A larger one is never
+  longer than the plain escaped list, keeps runs as ranges, and has a few products for a grid with a
+  hole.
+- Swapping the inputs of a union or an intersection changes neither its answer nor whether it's too
+  complex.
+- A malformed input is refused even if the answer wouldn't depend on it. If both are malformed, the
+  first is reported.
+- A combination that's too much work is refused as too complex, always for the same inputs, and
+  never with part of an answer. Membership is never refused for size.
+- With inputs of up to a megabyte, combining takes at most 10 seconds and 1 GB. So does membership,
+  for a name of up to 250 bytes.
