@@ -10,6 +10,7 @@ import big
 import ./src/counting
 import ./src/folding
 import ./src/listing
+import ./src/matching { Matcher }
 import ./src/meaning { bytes_of, has_exactly, mistake_in, names_of, stands_for }
 import ./src/syntax
 
@@ -125,4 +126,10 @@ pub fn count(expression: Str) -> big.Nat fails SyntaxError {
   claim terminates
 
   counting.count(syntax.tokenize(expression))
+}
+
+// Says whether `expand` would list this name, without searching through the others. The name is
+// plain text, with no escapes.
+pub fn has(expression: Str, name: Str) -> Bool fails SyntaxError {
+  Matcher(syntax.tokenize(expression)).has(name)
 }

@@ -84,3 +84,19 @@ test "a proposal is used only if it's right, and no longer than the plain list" 
   unusable = each(`node{1..2}`, `node{01..03}`, `node{1..3`, `{node1,node2,node3}`)
   expect accept_or_list(unusable, names) == "node1,node2,node3"
 }
+
+test "membership goes by the name's bytes" {
+  expect has(`n{08..10}`, "n08") and not has(`n{08..10}`, "n8")
+  expect has(`a\,b`, "a,b") and not has(`a\,b`, "a")
+  expect has(`{}`, "") and not has("", "")
+  expect has(`room{1..12}{01..16}`, "room1101") and not has(`room{1..12}{01..16}`, "room1117")
+}
+
+test "membership doesn't search through the names" {
+  sevens = `{1..999999999999999999..7}`
+  expect has(sevens, "999999999999999993") and not has(sevens, "999999999999999994")
+  optional = `{,a}`.repeat(200) + "b"
+  expect has(optional, "a".repeat(100) + "b") and not has(optional, "a".repeat(100) + "c")
+}
+
+expect has(`a,{b`, "a") fails SyntaxError { problem: :unclosed_brace, offset: 2 }

@@ -24,7 +24,7 @@ pub type Names { tokens: List<Token>, links: List<Link>, name: Text, choices: Li
 pub spec fn Names.remaining(self) -> List<Name> { pending(@tokens, @name, @choices) }
 
 // Where a path can go from a token.
-type Link {
+pub data Link {
   // For a comma or a close, the token that follows once the alternative before it has ended.
   exit: Size = 0,
   // For an open or a comma, the next comma in the same group.
@@ -53,7 +53,7 @@ pub fn names_in(take tokens: List<Token>) -> Names {
 
 // An exit leaves every group that ends there at once, so that a name doesn't cost a step for each
 // group around it.
-fn link(tokens: [Token]) -> List<Link> {
+pub fn link(tokens: [Token]) -> List<Link> {
   proved require tokens.size == 0 or is_one_group(tokens)
   claim are_links(tokens, result)
 

@@ -98,6 +98,10 @@ pub fn Range.value(self, index: Int) -> Number {
   if @first <= @last { @first + index * @step } else { @first - index * @step }
 }
 
+pub fn Range.has(self, value: Number) -> Bool {
+  min(@first, @last) <= value <= max(@first, @last) and (value - @first).abs() % @step == 0
+}
+
 // Adds the value at this index to the text.
 pub fn Range.write(self, index: Int, edit out: Text) {
   require 0 <= index < @size()

@@ -5,11 +5,23 @@ fn expect_same_as_model(expression: Str) {
   names = model.names_in(expression) catch mistake {
     expect braces.expand(expression) fails error and error == mistake
     expect braces.count(expression) fails error and error == mistake
+    expect braces.has(expression, "a") fails error and error == mistake
     return
   }
 
   expect braces.expand(expression).list() == names
   expect braces.count(expression).to_u64() == u64(names.size)
+  for name in names.first_items(3) + names.last_items(3) + [""] {
+    for near in names_near(name) { expect braces.has(expression, near) == names.has(near) }
+  }
+}
+
+// The name itself, and some that a slip could take for it.
+fn names_near(name: Str) -> List<Text> {
+  var near: List<Text> = [name, name + "0", "0" + name, name.replace("-", ""), name.upper_ascii()]
+  near.append([name.replace("0", ""), name.replace("0", "-0"), name.replace("1", "+1")])
+  for digit in ["1", "2", "8"] { near.push(name.first_bytes(max(name.size - 1, 0)) + digit) }
+  near
 }
 
 test "every short expression is listed, counted or refused as the model says" {
