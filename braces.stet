@@ -1,5 +1,6 @@
 // Folds lists of similar names into brace expressions such as `rack{1..4}-node{01..16}`, and counts
-// or lists the names in such an expression without building them all at once.
+// or lists the names in such an expression without building them all at once. It can also look a
+// name up in an expression, and combine two of them.
 
 pub module
 
@@ -7,6 +8,7 @@ pub module
 must not panic
 
 import big
+import ./src/combining
 import ./src/counting
 import ./src/folding
 import ./src/listing
@@ -16,6 +18,12 @@ import ./src/syntax
 
 pub type SyntaxError = syntax.SyntaxError
 pub type Problem = syntax.Problem
+
+// Why two expressions weren't combined: `malformed(Input, SyntaxError)` or `too_complex`.
+pub type CombineError = combining.CombineError
+
+// One of the two expressions: `first` or `second`.
+pub type Input = combining.Input
 
 // An iterator of Texts.
 pub type Names = listing.Names
@@ -132,4 +140,20 @@ pub fn count(expression: Str) -> big.Nat fails SyntaxError {
 // plain text, with no escapes.
 pub fn has(expression: Str, name: Str) -> Bool fails SyntaxError {
   Matcher(syntax.tokenize(expression)).has(name)
+}
+
+// Returns an expression for the names that are in either of these. Like an intersection or a
+// difference, it spells each name once, and up to 100,000 names it's what `fold` would give.
+pub fn union(first: Str, second: Str) -> Text fails CombineError {
+  combining.combine(:union, first, second)
+}
+
+// Returns an expression for the names that are in both of these.
+pub fn intersection(first: Str, second: Str) -> Text fails CombineError {
+  combining.combine(:intersection, first, second)
+}
+
+// Returns an expression for the names that are in the first of these, and not in the second.
+pub fn difference(first: Str, second: Str) -> Text fails CombineError {
+  combining.combine(:difference, first, second)
 }

@@ -1,0 +1,95 @@
+// Works out the union, intersection or difference of two expressions.
+
+import ../braces
+import ./counting
+import ./listing
+import ./matching { Matcher }
+import ./syntax { SyntaxError, Token }
+
+pub type Operation = union | intersection | difference
+
+// Says whether the answer has a name, from which of the inputs have it.
+pub table Operation.keeps(self, is_in_first: Bool, is_in_second: Bool) -> Bool {
+  :union        | _ | _ => is_in_first or is_in_second
+  :intersection | _ | _ => is_in_first and is_in_second
+  :difference   | _ | _ => is_in_first and not is_in_second
+}
+
+pub type Input = first | second
+pub type CombineError = malformed(Input, SyntaxError) | too_complex
+
+CombineError is Shown {
+  fn text(self) -> Text {
+    match self {
+      :malformed(input, error) => "the {input.name} expression is malformed: {error}"
+      :too_complex => "these expressions are too complex to combine"
+    }
+  }
+}
+
+// Up to this many names are listed and folded.
+const most_listed = 100_000
+const longest_usual_name = 100
+const most_weight = most_listed * longest_usual_name
+
+// Looking a name up takes about a step for each of its bytes and each of the expression's.
+const most_lookup_steps = 200_000_000
+
+pub fn combine(operation: Operation, first: Str, second: Str) -> Text fails CombineError {
+  (a, b) = (Operand(first, :first), Operand(second, :second))
+  names = by_listing(operation, a, b) else fail :too_complex
+  braces.fold(names)
+}
+
+// An input, and its names if there are few enough to list. Those are sorted and distinct.
+type Operand { expression: Str, tokens: List<Token>, names: List<Text>? }
+
+fn Operand.new(expression: Str, input: Input) -> Operand fails CombineError {
+  tokens = syntax.tokenize(expression) catch error { fail :malformed(input, error) }
+  Operand { expression, tokens, names: few_names(tokens) }
+}
+
+fn few_names(tokens: [Token]) -> List<Text>? {
+  if (try counting.count(tokens).to_u64()) > most_listed { return none }
+
+  var names = List<Text>(), total = 0
+  for name in listing.names_in(tokens) {
+    total += weight(name)
+    if total > most_weight { return none }
+    names.push(name)
+  }
+
+  names.sort()
+  names.dedup()
+  names
+}
+
+// Long names can nest more deeply, so each of their bytes takes more memory to fold.
+fn weight(name: Str) -> Int {
+  if name.size <= longest_usual_name { name.size } else { 3 * name.size }
+}
+
+// Returns the answer's names, if the inputs that they could come from have been listed.
+fn by_listing(operation: Operation, a: Operand, b: Operand) -> List<Text>? {
+  match (a.names, b.names, operation) {
+    (some(first), some(second), _) => {
+      (in_first, in_second) = (Set.of(first), Set.of(second))
+      in_first.union(in_second)
+        .filter(name => operation.keeps(in_first.has(name), in_second.has(name)))
+        .keys()
+    }
+    (some(first), none, :intersection) => looked_up(first, b, true)
+    (some(first), none, :difference) => looked_up(first, b, false)
+    (none, some(second), :intersection) => looked_up(second, a, true)
+    else => none
+  }
+}
+
+// Returns the names that the other input has, or those that it hasn't, unless that's too much work.
+fn looked_up(names: [Text], other: Operand, is_in_other: Bool) -> List<Text>? {
+  offsets = names.sum(name => i128(name.size) + 1)
+  if offsets * other.expression.size > most_lookup_steps { return none }
+
+  matcher = Matcher(other.tokens)
+  names.filter(name => matcher.has(name) == is_in_other)
+}

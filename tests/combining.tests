@@ -1,0 +1,51 @@
+import braces { SyntaxError, difference, fold, intersection, union }
+import ./drawing { Drawn }
+import ./model
+
+test "a fleet less some machines, and two fleets together" {
+  expect difference(`rack{1..4}-node{01..16}`, `rack{1..4}-node{15,16}`)
+    == `rack{1..4}-node{01..14}`
+  (low, high) = (`rack{1..2}-node{01..16}`, `rack{2..4}-node{01..16}`)
+  expect union(low, high) == `rack{1..4}-node{01..16}`
+  expect union(high, low) == `rack{1..4}-node{01..16}`
+}
+
+test "repeated names, the empty name and no names" {
+  expect union(`n{1..5},n{3..8}`, "") == `n{1..8}`
+  expect difference(`{,a}`, "a") == `{}`
+  expect difference("a,a", "a") == ""
+}
+
+test "names are compared by their bytes, however they're spelled" {
+  expect intersection(`n{1..10}`, `n{01..10}`) == "n10"
+  expect intersection(`room{1..12}{01..16}`, `room{1100..1199}`) == `room{1101..1116}`
+}
+
+test "a malformed input is refused, even if the answer wouldn't depend on it" {
+  unclosed = SyntaxError { problem: :unclosed_brace, offset: 3 }
+  unopened = SyntaxError { problem: :unopened_brace, offset: 1 }
+  expect intersection("", `web{1..3`) fails error and error == :malformed(:second, unclosed)
+  expect difference(`a}`, `web{1..3`) fails error and error == :malformed(:first, unopened)
+  expect union(`web{1..3`, `a}`) fails error and error == :malformed(:first, unclosed)
+}
+
+test "a refusal says what's wrong" {
+  expect union("a", `a}`) fails error
+    and "{error}" == `the second expression is malformed: this } closes nothing (at byte 1)`
+  expect "{braces.CombineError.too_complex}" == "these expressions are too complex to combine"
+}
+
+test "a small answer is the model's names, folded" (first: Drawn, second: Drawn) {
+  (a, b) = (first.written(), second.written())
+  (in_a, in_b) = (Set.of(model.names_in(a)), Set.of(model.names_in(b)))
+  expect union(a, b) == fold(in_a.union(in_b).keys())
+  expect intersection(a, b) == fold(in_a.intersection(in_b).keys())
+  expect difference(a, b) == fold(in_a.difference(in_b).keys())
+}
+
+test "a few names can be combined with an expression of any count" {
+  (few, sparse) = (`{1..3},999984`, `{1..999999999999999999..999983}`)
+  expect intersection(few, sparse) == "1,999984"
+  expect intersection(sparse, few) == "1,999984"
+  expect difference(few, sparse) == "2,3"
+}
