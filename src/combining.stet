@@ -1,9 +1,15 @@
 // Works out the union, intersection or difference of two expressions.
+//
+// Inputs with few names are listed and compared. Otherwise each becomes a state of an automaton,
+// whose size depends on its shape and not on its count.
 
 import ../braces
+import ./budget { Budget, TooMuchWork }
+import ./building
 import ./counting
 import ./listing
 import ./matching { Matcher }
+import ./states { States }
 import ./syntax { SyntaxError, Token }
 
 pub type Operation = union | intersection | difference
@@ -35,10 +41,24 @@ const most_weight = most_listed * longest_usual_name
 // Looking a name up takes about a step for each of its bytes and each of the expression's.
 const most_lookup_steps = 200_000_000
 
+const most_steps = 100_000_000
+
 pub fn combine(operation: Operation, first: Str, second: Str) -> Text fails CombineError {
   (a, b) = (Operand(first, :first), Operand(second, :second))
-  names = by_listing(operation, a, b) else fail :too_complex
+  if by_listing(operation, a, b) is some(names) { return braces.fold(names) }
+
+  names = by_states(operation, a.tokens, b.tokens) catch _ { fail :too_complex }
+  if weight_of(names) > most_weight { fail :too_complex }
   braces.fold(names)
+}
+
+fn by_states(operation: Operation, first: [Token], second: [Token]) -> List<Text> {
+  var sets = States(Budget(most_steps))
+  a = building.state_of(edit sets, first)
+  b = building.state_of(edit sets, second)
+  answer = sets.combine(operation, a, b)
+  if answer.count > most_listed { fail TooMuchWork {} }
+  states.names_of(answer, edit sets.budget)
 }
 
 // An input, and its names if there are few enough to list. Those are sorted and distinct.
@@ -68,6 +88,8 @@ fn few_names(tokens: [Token]) -> List<Text>? {
 fn weight(name: Str) -> Int {
   if name.size <= longest_usual_name { name.size } else { 3 * name.size }
 }
+
+fn weight_of(names: [Text]) -> i128 { names.sum(name => i128(weight(name))) }
 
 // Returns the answer's names, if the inputs that they could come from have been listed.
 fn by_listing(operation: Operation, a: Operand, b: Operand) -> List<Text>? {

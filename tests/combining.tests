@@ -49,3 +49,11 @@ test "a few names can be combined with an expression of any count" {
   expect intersection(sparse, few) == "1,999984"
   expect difference(few, sparse) == "2,3"
 }
+
+test "huge inputs can have a small answer" {
+  expect intersection(`job{1..1000000000000}`, `job{999999999998..2000000000000}`)
+    == `job{999999999998..1000000000000}`
+  expect difference(`{1..999999999999999999}`, `{3..999999999999999999..2},{4..999999999999999998}`)
+    == "1,2"
+  expect difference(`{,a}`.repeat(200), `{,a}`.repeat(199)) == "a".repeat(200)
+}

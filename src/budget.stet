@@ -1,0 +1,15 @@
+// Limits the work of one combination. It counts steps and not time, so that the same inputs are
+// always refused or always answered.
+
+pub type Budget { steps: Size }
+pub data TooMuchWork {}
+
+pub fn Budget.new(steps: Size) -> Budget { Budget { steps } }
+
+// A step stands for about 8 bytes that are kept, or 30 nanoseconds.
+pub fn Budget.spend(edit self, steps: i128) fails TooMuchWork {
+  require steps >= 0
+
+  if steps > @steps { fail TooMuchWork {} }
+  @steps = Size(@steps - steps)
+}
