@@ -11,6 +11,7 @@ import ./listing
 import ./matching { Matcher }
 import ./states { States }
 import ./syntax { SyntaxError, Token }
+import ./writing
 
 pub type Operation = union | intersection | difference
 
@@ -45,20 +46,35 @@ const most_steps = 100_000_000
 
 pub fn combine(operation: Operation, first: Str, second: Str) -> Text fails CombineError {
   (a, b) = (Operand(first, :first), Operand(second, :second))
-  if by_listing(operation, a, b) is some(names) { return braces.fold(names) }
+  listed = by_listing(operation, a, b)
+  if listed is some(names) and weight_of(names) <= most_weight { return braces.fold(names) }
 
-  names = by_states(operation, a.tokens, b.tokens) catch _ { fail :too_complex }
-  if weight_of(names) > most_weight { fail :too_complex }
-  braces.fold(names)
+  // The steps could depend on the inputs' order, so they're put in one order where it's free.
+  (early, late) = if operation is not :difference and second < first { (b, a) } else { (a, b) }
+  answer = by_states(operation, early.tokens, late.tokens) catch _ {
+    // Only a union can be listed and still be too heavy, and then by at most twice.
+    return braces.fold(listed else fail :too_complex)
+  }
+
+  match answer {
+    :written(expression) => expression
+    :names(names) => braces.fold(names)
+  }
 }
 
-fn by_states(operation: Operation, first: [Token], second: [Token]) -> List<Text> {
+// The names are folded once the states have been freed.
+type Answer = names(List<Text>) | written(Text)
+
+fn by_states(operation: Operation, first: [Token], second: [Token]) -> Answer {
   var sets = States(Budget(most_steps))
   a = building.state_of(edit sets, first)
   b = building.state_of(edit sets, second)
   answer = sets.combine(operation, a, b)
-  if answer.count > most_listed { fail TooMuchWork {} }
-  states.names_of(answer, edit sets.budget)
+  if answer.count > most_listed { return :written(writing.expression_for(edit sets, answer)) }
+
+  names = states.names_of(answer, edit sets.budget)
+  if weight_of(names) > most_weight { fail TooMuchWork {} }
+  :names(names)
 }
 
 // An input, and its names if there are few enough to list. Those are sorted and distinct.

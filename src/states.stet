@@ -17,13 +17,15 @@ pub data Node {
   // These are in order, and none leads to the empty set.
   edges: List<Edge>,
   count: Amount,
+  // The bytes in all of its names, once they're escaped.
+  escaped_size: Amount,
 }
 
 pub data Edge { char: Char, to: State }
 
 // A number that's exact below `plenty`, which stands for that or more.
 pub type Amount = Int where 0 <= it <= plenty
-const plenty = 1 << 40
+pub const plenty = 1 << 40
 
 pub type States {
   pub budget: Budget,
@@ -41,10 +43,14 @@ pub fn States.make(edit self, is_end: Bool, take edges: List<Edge>) -> State {
   if @known.get(key) is some(state) { return state }
 
   @budget.spend(30 + 5 * edges.size)
-  var count: Amount = Int(is_end)
-  for edge in edges { count = min(count + edge.to.count, plenty) }
+  var count: Amount = Int(is_end), escaped_size: Amount = 0
+  for edge in edges {
+    size = if edge.char is '{' | '}' | ',' | '\\' { 2 } else { edge.char.utf8_size() }
+    count = min(count + edge.to.count, plenty)
+    escaped_size = min(escaped_size + size * edge.to.count + edge.to.escaped_size, plenty)
+  }
 
-  state = Frozen.of(Node { id: @known.size, is_end, edges, count })
+  state = Frozen.of(Node { id: @known.size, is_end, edges, count, escaped_size })
   @known[key] = state
   state
 }

@@ -1,0 +1,48 @@
+// Splits a set of names into products, each of some heads and what can follow them all.
+
+import ./states { Edge, State, States, deepest }
+
+// Where each name's head ends.
+pub type Cut = after_word
+
+// Everything outside ASCII counts as a letter.
+pub fn Cut.passes(self, char: Char) -> Bool {
+  match self {
+    :after_word => char is 'a'..='z' | 'A'..='Z' or Int(char) >= 128
+  }
+}
+
+pub data Part { heads: State, rest: State }
+
+// The parts that have been worked out, by the cut and the state's id.
+pub type Splits = Map<(Cut, Size), List<Part>>
+
+// No two parts have a head in common.
+pub fn split(edit sets: States, state: State, cut: Cut, edit known: Splits) -> List<Part> {
+  max_depth deepest
+
+  if known.get((cut, state.id)) is some(parts) { return parts }
+
+  var drafts = Map<Size, Draft>()
+  rest = sets.make(state.is_end, state.edges.filter(edge => not cut.passes(edge.char)))
+  if rest.count > 0 { drafts[rest.id] = Draft { is_end: true, rest } }
+
+  for edge in state.edges {
+    if not cut.passes(edge.char) { continue }
+    later = split(edit sets, edge.to, cut, edit known)
+    sets.budget.spend(later.size)
+    for part in later {
+      edit draft = drafts.get_or_insert(part.rest.id, Draft { is_end: false, rest: part.rest })
+      draft.edges.push(Edge { char: edge.char, to: part.heads })
+    }
+  }
+
+  sets.budget.spend(15 + 2 * drafts.size)
+  parts =
+    drafts.map((_, draft) => Part { heads: sets.make(draft.is_end, draft.edges), rest: draft.rest })
+  known[(cut, state.id)] = parts
+  parts
+}
+
+// A part whose heads are still being gathered.
+type Draft { is_end: Bool, edges: List<Edge> = [], rest: State }

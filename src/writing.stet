@@ -1,0 +1,92 @@
+// Writes an expression for a state that has too many names to fold.
+//
+// The state becomes a graph whose edges are whole fields, so that words are written as `fold` would
+// write them. Each name is one route through the graph, and so it's spelled once.
+
+import ../braces
+import ./labels { Label }
+import ./routes { Stop, Ways }
+import ./splitting { Cut, Part, Splits }
+import ./states { Edge, State, States, deepest }
+import ./syntax
+
+// More words than this in one field, as in `{a..z}{a..z}{a..z}`, are taken a letter at a time.
+const most_words = 2000
+
+// The state has at least two names.
+pub fn expression_for(edit sets: States, state: State) -> Text {
+  var graph = Graph { seen: Set.of([sets.empty_name().id]) }
+  start = graph.ways_from(edit sets, state)
+  ways = routes.shortened(start, take graph.stops, edit sets.budget)
+  text = ways.map((_, label) => labels.written(label, edit sets.budget)).join(",")
+  if text.size < state.escaped_size + state.count { return text }
+  syntax.plain_list(states.names_of(state, edit sets.budget))
+}
+
+// Its stops have the ids of states, and its end is the empty name.
+type Graph {
+  seen: Set<Size>,
+  stops: List<Stop> = [],
+  splits: Splits = Map(),
+  labels: Map<Size, Label> = Map(),
+}
+
+// Also adds the stops that the ways lead to.
+fn Graph.ways_from(edit self, edit sets: States, state: State) -> Ways {
+  max_depth deepest
+
+  var ways = Ways()
+  if state.is_end {
+    routes.add_way(edit ways, sets.empty_name().id, labels.of(""))
+  }
+
+  words = @words_at(edit sets, state)
+  others = state.edges.filter(edge => words.is_empty() or not Cut.after_word.passes(edge.char))
+  for part in by_character(edit sets, others) + words {
+    sets.budget.spend(15)
+    routes.add_way(edit ways, part.rest.id, @folded(edit sets, part.heads))
+    if @seen.add(part.rest.id) {
+      sets.budget.spend(30)
+      onward = @ways_from(edit sets, part.rest)
+      @stops.push(Stop { id: part.rest.id, ways: onward })
+    }
+  }
+
+  ways
+}
+
+// Returns no parts if there are too many words.
+fn Graph.words_at(edit self, edit sets: States, state: State) -> List<Part> {
+  parts = @fields_at(edit sets, state, :after_word)
+  if parts.sum(part => i128(part.heads.count)) > most_words { [] } else { parts }
+}
+
+// Splits the names that begin with this kind of field. Returns no parts if a field's characters are
+// mixed with others, as in a hexadecimal number, since each way to mix them would be spelled out.
+fn Graph.fields_at(edit self, edit sets: States, state: State, cut: Cut) -> List<Part> {
+  inside = state.edges.filter(edge => cut.passes(edge.char))
+  outside = Set.of(state.edges.filter(edge => not cut.passes(edge.char)).map(edge => edge.to.id))
+  is_mixed =
+    inside.any(edge => outside.has(edge.to.id) and edge.to.edges.any(next => cut.passes(next.char)))
+  if inside.is_empty() or is_mixed { return [] }
+
+  fields = sets.make(false, inside)
+  splitting.split(edit sets, fields, cut, edit @splits)
+}
+
+fn by_character(edit sets: States, edges: [Edge]) -> List<Part> {
+  end = sets.empty_name()
+  edges.group_by(edge => edge.to.id).map((_, alike) => Part {
+    heads: sets.make(false, alike.map(edge => Edge { ..edge, to: end })),
+    rest: alike[0].to,
+  })
+}
+
+fn Graph.folded(edit self, edit sets: States, heads: State) -> Label {
+  if @labels.get(heads.id) is some(label) { return label }
+
+  sets.budget.spend(100 * heads.count + heads.escaped_size)
+  label = labels.of(braces.fold(states.names_of(heads, edit sets.budget)))
+  @labels[heads.id] = label
+  label
+}
