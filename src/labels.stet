@@ -43,9 +43,11 @@ pub fn product(a: Label, b: Label) -> Label {
   Frozen.of(Tree { size: min(size, plenty), is_list: false, parts: [a, b] })
 }
 
-// Returns a label for the names of both, which have none in common.
-pub fn either(a: Label, b: Label) -> Label {
-  Frozen.of(Tree { size: min(a.size + b.size + 1, plenty), is_list: true, parts: [a, b] })
+// Returns a label for the names of all these, which have none in common.
+pub fn any_of(take parts: List<Label>) -> Label {
+  if parts is [only] { return only }
+  size = parts.sum(part => i128(part.size)) + parts.size - 1
+  Frozen.of(Tree { size: Amount(min(size, plenty)), is_list: true, parts })
 }
 
 type Unwritten = label(Label) | mark(Char)

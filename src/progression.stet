@@ -11,3 +11,27 @@ pub fn Progression.within(self, low: Number, high: Number) -> Progression? {
   if first > last { return none }
   Progression { low: first, high: last, step: @step }
 }
+
+pub fn Progression.of(value: Number) -> Progression {
+  Progression { low: value, high: value, step: 1 }
+}
+
+pub fn Progression.size(self) -> Int { (@high - @low) / @step + 1 }
+
+pub fn Progression.shifted(self, by: Number) -> Progression {
+  Progression { ..self, low: @low + by, high: @high + by }
+}
+
+pub fn Progression.without_last(self) -> Progression? {
+  if @low < @high { Progression { ..self, high: @high - @step } } else { none }
+}
+
+// Returns the numbers of both, if the later ones carry on evenly from these.
+pub fn Progression.joined(self, later: Progression) -> Progression? {
+  step = try Step.of(later.low - @high)
+  if (@low < @high and @step != step) or (later.low < later.high and later.step != step) {
+    return none
+  }
+
+  Progression { low: @low, high: later.high, step }
+}

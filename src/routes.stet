@@ -13,7 +13,7 @@ pub type Ways = Map<Size, Label>
 pub data Stop { id: Size, ways: Ways }
 
 pub fn add_way(edit ways: Ways, to: Size, take label: Label) {
-  ways[to] = if ways.get(to) is some(known) { labels.either(known, label) } else { label }
+  ways[to] = if ways.get(to) is some(known) { labels.any_of([known, label]) } else { label }
 }
 
 // Each stop is listed after those that it leads to. The end isn't listed, and nor is the start,

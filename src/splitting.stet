@@ -2,13 +2,15 @@
 
 import ./states { Edge, State, States, deepest }
 
-// Where each name's head ends.
-pub type Cut = after_word
+// Where each name's head ends. The last case is for names that all have one length.
+pub type Cut = after_word | after_number | before_last(Size)
 
-// Everything outside ASCII counts as a letter.
-pub fn Cut.passes(self, char: Char) -> Bool {
+// Says whether the edge is part of the head. Everything outside ASCII counts as a letter.
+pub fn Cut.passes(self, edge: Edge) -> Bool {
   match self {
-    :after_word => char is 'a'..='z' | 'A'..='Z' or Int(char) >= 128
+    :after_word => edge.char is 'a'..='z' | 'A'..='Z' or Int(edge.char) >= 128
+    :after_number => edge.char.is_digit()
+    :before_last(size) => edge.to.height >= size
   }
 }
 
@@ -17,22 +19,25 @@ pub data Part { heads: State, rest: State }
 // The parts that have been worked out, by the cut and the state's id.
 pub type Splits = Map<(Cut, Size), List<Part>>
 
-// No two parts have a head in common.
+// No two parts have a head in common. Numbers of different widths are in different parts, since
+// what a digit is worth depends on the width.
 pub fn split(edit sets: States, state: State, cut: Cut, edit known: Splits) -> List<Part> {
   max_depth deepest
 
   if known.get((cut, state.id)) is some(parts) { return parts }
 
-  var drafts = Map<Size, Draft>()
-  rest = sets.make(state.is_end, state.edges.filter(edge => not cut.passes(edge.char)))
-  if rest.count > 0 { drafts[rest.id] = Draft { is_end: true, rest } }
+  var drafts = Map<(Size, Int), Draft>()
+  rest = sets.make(state.is_end, state.edges.filter(edge => not cut.passes(edge)))
+  if rest.count > 0 { drafts[(rest.id, 0)] = Draft { is_end: true, rest } }
 
   for edge in state.edges {
-    if not cut.passes(edge.char) { continue }
+    if not cut.passes(edge) { continue }
     later = split(edit sets, edge.to, cut, edit known)
     sets.budget.spend(later.size)
     for part in later {
-      edit draft = drafts.get_or_insert(part.rest.id, Draft { is_end: false, rest: part.rest })
+      width = if cut is :after_word { 0 } else { part.heads.height + 1 }
+      edit draft =
+        drafts.get_or_insert((part.rest.id, width), Draft { is_end: false, rest: part.rest })
       draft.edges.push(Edge { char: edge.char, to: part.heads })
     }
   }

@@ -19,6 +19,8 @@ pub data Node {
   count: Amount,
   // The bytes in all of its names, once they're escaped.
   escaped_size: Amount,
+  // The characters in its longest name.
+  height: Amount,
 }
 
 pub data Edge { char: Char, to: State }
@@ -43,14 +45,15 @@ pub fn States.make(edit self, is_end: Bool, take edges: List<Edge>) -> State {
   if @known.get(key) is some(state) { return state }
 
   @budget.spend(30 + 5 * edges.size)
-  var count: Amount = Int(is_end), escaped_size: Amount = 0
+  var count: Amount = Int(is_end), escaped_size: Amount = 0, height: Amount = 0
   for edge in edges {
     size = if edge.char is '{' | '}' | ',' | '\\' { 2 } else { edge.char.utf8_size() }
     count = min(count + edge.to.count, plenty)
     escaped_size = min(escaped_size + size * edge.to.count + edge.to.escaped_size, plenty)
+    height = min(max(height, edge.to.height + 1), plenty)
   }
 
-  state = Frozen.of(Node { id: @known.size, is_end, edges, count, escaped_size })
+  state = Frozen.of(Node { id: @known.size, is_end, edges, count, escaped_size, height })
   @known[key] = state
   state
 }

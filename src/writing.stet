@@ -1,10 +1,11 @@
 // Writes an expression for a state that has too many names to fold.
 //
-// The state becomes a graph whose edges are whole fields, so that words are written as `fold` would
-// write them. Each name is one route through the graph, and so it's spelled once.
+// The state becomes a graph whose edges are whole fields, so that words stay whole and runs of
+// numbers become ranges. Each name is one route through the graph, and so it's spelled once.
 
 import ../braces
 import ./labels { Label }
+import ./numbers
 import ./routes { Stop, Ways }
 import ./splitting { Cut, Part, Splits }
 import ./states { Edge, State, States, deepest }
@@ -28,6 +29,7 @@ type Graph {
   seen: Set<Size>,
   stops: List<Stop> = [],
   splits: Splits = Map(),
+  numbers: numbers.Writer = numbers.Writer(),
   labels: Map<Size, Label> = Map(),
 }
 
@@ -40,19 +42,38 @@ fn Graph.ways_from(edit self, edit sets: States, state: State) -> Ways {
     routes.add_way(edit ways, sets.empty_name().id, labels.of(""))
   }
 
-  words = @words_at(edit sets, state)
-  others = state.edges.filter(edge => words.is_empty() or not Cut.after_word.passes(edge.char))
-  for part in by_character(edit sets, others) + words {
+  for (label, next) in @steps_from(edit sets, state) {
     sets.budget.spend(15)
-    routes.add_way(edit ways, part.rest.id, @folded(edit sets, part.heads))
-    if @seen.add(part.rest.id) {
+    routes.add_way(edit ways, next.id, label)
+    if @seen.add(next.id) {
       sets.budget.spend(30)
-      onward = @ways_from(edit sets, part.rest)
-      @stops.push(Stop { id: part.rest.id, ways: onward })
+      onward = @ways_from(edit sets, next)
+      @stops.push(Stop { id: next.id, ways: onward })
     }
   }
 
   ways
+}
+
+// Returns the numbers, characters and words that the state's names begin with, and what follows.
+fn Graph.steps_from(edit self, edit sets: States, state: State) -> List<(Label, State)> {
+  numerals = @fields_at(edit sets, state, :after_number)
+  words = @words_at(edit sets, state)
+  others = state.edges.filter(
+    edge => (numerals.is_empty() or not Cut.after_number.passes(edge))
+      and (words.is_empty() or not Cut.after_word.passes(edge))
+  )
+
+  var steps = List<(Label, State)>()
+  for product in numbers.products_of(numerals) {
+    steps.push((@numbers.label_for(edit sets, product.heads), product.rest))
+  }
+
+  for part in by_character(edit sets, others) + words {
+    steps.push((@folded(edit sets, part.heads), part.rest))
+  }
+
+  steps
 }
 
 // Returns no parts if there are too many words.
@@ -64,10 +85,10 @@ fn Graph.words_at(edit self, edit sets: States, state: State) -> List<Part> {
 // Splits the names that begin with this kind of field. Returns no parts if a field's characters are
 // mixed with others, as in a hexadecimal number, since each way to mix them would be spelled out.
 fn Graph.fields_at(edit self, edit sets: States, state: State, cut: Cut) -> List<Part> {
-  inside = state.edges.filter(edge => cut.passes(edge.char))
-  outside = Set.of(state.edges.filter(edge => not cut.passes(edge.char)).map(edge => edge.to.id))
+  inside = state.edges.filter(edge => cut.passes(edge))
+  outside = Set.of(state.edges.filter(edge => not cut.passes(edge)).map(edge => edge.to.id))
   is_mixed =
-    inside.any(edge => outside.has(edge.to.id) and edge.to.edges.any(next => cut.passes(next.char)))
+    inside.any(edge => outside.has(edge.to.id) and edge.to.edges.any(next => cut.passes(next)))
   if inside.is_empty() or is_mixed { return [] }
 
   fields = sets.make(false, inside)

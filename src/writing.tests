@@ -53,3 +53,59 @@ test "a grid of words with a hole is a few products" {
   expect written(:difference, `{db,mail,web}-{dev,prod,test}.{eu,us}`, "mail-dev.us")
     == `{{db,web}-{dev,prod,test},mail-{prod,test}}.{eu,us},mail-dev.eu`
 }
+
+test "a run stays a range, across widths and steps" {
+  expression = each(
+    `n{0..999999999999999999}`,
+    `n{0000001..1234567}`,
+    `n{1..999999999999999993..7}`,
+    `n{{1..4},6,7,{9..1000},{3000..9000..1000}}`,
+    `n{1,5,{9..1900}}`,
+    `rack{1..400}-node{001..999}`,
+  )
+  expect rewritten(expression) == expression
+}
+
+test "leading zeros keep runs apart" {
+  expect rewritten(`node{{1..99},{001..999}}`) == `node{{1..99},{001..999}}`
+  expect rewritten(`node{{0..9},{0010..0099},{100..200}}`) == `node{{0..9},{100..200},{0010..0099}}`
+}
+
+// The runs start on either side of 10, 100 and 1000, where a number gets another digit.
+data Run { start: u8, size: u8, step: u8, width: u8 }
+type Runs = List<Run> where it.size <= 5
+
+fn Run.written(self) -> Text {
+  first = Int(@start % 12) + [0, 90, 990][@start % 3]
+  step = [1, 1, 2, 3, 10, 99][@step % 6]
+  "\{{first.zero_pad(@width % 5)}..{first + step * @size}..{step}\}"
+}
+
+test "the rules hold for runs of mixed widths" (a: Runs, b: Runs) {
+  expect_rules_hold(a.map(run => run.written()).join(","), b.map(run => run.written()).join(","))
+}
+
+test "a grid inside a number is a product, and with a hole it's a few" {
+  rooms = `room{1..99999999}{01..16}`
+  expect rewritten(rooms) == rooms
+  expect written(:difference, rooms, "room500007")
+    == `room{{{1..4999},{5001..99999999}}{01..16},5000{{01..06},{08..16}}}`
+}
+
+test "numbers that are too wide for a range still form runs" {
+  expression = each(
+    `sim-89012601234567890123{000001..500000}`,
+    `1234567890{1..999999999999}`,
+    `{1..500000}000000000000000007`,
+  )
+  expect rewritten(expression) == expression
+}
+
+test "the rules hold for grids inside numbers" (a: Runs, tails: Runs, b: Runs, zeros: u8) {
+  start = each("", "1" + "0".repeat(zeros % 20))
+  heads = a.map(run => Run { ..run, size: run.size % 12 }.written())
+  grids = tails.first_items(2).flat_map(
+    tail => heads.map(head => start + head + Run { ..tail, size: tail.size % 12 }.written())
+  )
+  expect_rules_hold(grids.join(","), b.map(run => start + run.written()).join(","))
+}

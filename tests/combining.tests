@@ -1,4 +1,4 @@
-import braces { SyntaxError, difference, fold, intersection, union }
+import braces { SyntaxError, count, difference, fold, has, intersection, union }
 import ./drawing { Drawn }
 import ./model
 
@@ -56,4 +56,21 @@ test "huge inputs can have a small answer" {
   expect difference(`{1..999999999999999999}`, `{3..999999999999999999..2},{4..999999999999999998}`)
     == "1,2"
   expect difference(`{,a}`.repeat(200), `{,a}`.repeat(199)) == "a".repeat(200)
+}
+
+test "a port is taken out of a million million addresses" {
+  open = difference(`10.{0..255}.{0..255}.{1..254}:{1..65535}`, `10.7.{0..255}.{1..254}:22`)
+  expect open.size <= 200 and count(open).decimal() == "1090904982016"
+  expect has(open, "10.7.0.1:23") and has(open, "10.8.0.1:22") and not has(open, "10.7.0.1:22")
+  expect intersection(open, `10.{6..8}.0.1:22`) == `10.{6,8}.0.1:22`
+}
+
+test "some jobs are taken out of a million million" {
+  jobs = `job{1..1000000000000}`
+  expect difference(jobs, `job{5..10}`) == `job{{1..4},{11..1000000000000}}`
+  expect count(difference(jobs, `job{5..10}`)).decimal() == "999999999994"
+
+  left = difference(jobs, `job{001..999}`)
+  expect left.size <= 60 and count(left).decimal() == "999999999100"
+  expect has(left, "job99") and not has(left, "job100")
 }
