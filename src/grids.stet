@@ -33,7 +33,7 @@ pub fn fold_family(edit pieces: Pieces, rows: [Term]) -> Term {
 
 // A grid that's partly found. On the left it still has one row's values, and on the right it has a
 // set of values for each column.
-type Partial { left: Chain, right: Chain }
+type Partial { row: Size, right: Chain }
 
 // Splits the rows into complete grids. It goes through the columns from the last to the first, and
 // merges the grids that differ only in that column.
@@ -44,48 +44,41 @@ fn grids_of(edit pieces: Pieces, rows: [Term]) -> List<Term> {
   claim never panics except ["deep recursion"]
   claim terminates
 
-  width = rows[0].size
-  var lefts = Chains<Piece>(), rights = Chains<List<Piece>>(), partials = List<Partial>()
-  partials.reserve(rows.size)
-  for at, row in rows {
-    invariant partials.size == at and are_pieces(pieces, lefts)
-    invariant every partial in partials { lefts.has(partial.left, width) and partial.right is none }
-
-    partials.push(Partial { left: lefts.of(row), right: none })
-  }
-
-  for done in 0..width {
+  columns = varying_columns(rows)
+  var rights = Chains<List<Piece>>()
+  var partials = List.filled_by(rows.size, row => Partial { row, right: none })
+  for left_over, column in reverse columns {
     invariant partials.size > 0 and are_columns(pieces, rights)
     invariant every partial in partials {
-      lefts.has(partial.left, width - done) and rights.has(partial.right, done)
+      partial.row < rows.size and rights.has(partial.right, columns.size - left_over)
     }
 
-    var columns = Map<Partial, List<Piece>>()
+    // Each key has the first row that it was seen in, and its values in this column.
+    var merged = Map<(Size, Chain), (Size, List<Piece>)>()
     for at, partial in partials {
-      invariant at == 0 or columns.size > 0
-      invariant every key, values in columns {
-        lefts.has(key.left, width - done - 1)
-          and rights.has(key.right, done)
-          and is_column(pieces, values)
+      invariant at == 0 or merged.size > 0
+      invariant every key, value in merged {
+        rights.has(key.1, columns.size - left_over - 1)
+          and value.0 < rows.size
+          and is_column(pieces, value.1)
       }
 
-      link = lefts.link(partial.left) else panic("the rows are equally long")
-      columns.get_or_insert(Partial { ..partial, left: link.rest }, []).push(link.item)
+      cell = column.cells[partial.row]
+      merged.get_or_insert((cell.left, partial.right), (partial.row, [])).1.push(cell.value)
     }
 
     partials.clear()
     spec rights_before = rights
-    for at in 0..columns.size {
+    for at in 0..merged.size {
       invariant partials.size == at
         and are_columns(pieces, rights)
         and rights.extends(rights_before)
       invariant every each in partials {
-        lefts.has(each.left, width - done - 1) and rights.has(each.right, done + 1)
+        each.row < rows.size and rights.has(each.right, columns.size - left_over)
       }
 
-      partial = columns.key_at(at)
-      right = rights.add(partial.right, columns.value_at(at).sorted())
-      partials.push(Partial { ..partial, right })
+      (row, values) = merged.value_at(at)
+      partials.push(Partial { row, right: rights.add(merged.key_at(at).1, values.sorted()) })
     }
   }
 
@@ -94,31 +87,65 @@ fn grids_of(edit pieces: Pieces, rows: [Term]) -> List<Term> {
     invariant pieces.count() >= (old pieces).count() and pieces.has_all(grids) and grids.size == at
     invariant every _, term in folded_columns { pieces.has(term) }
 
-    var grid = Term(), chain = partial.right
-    spec var length = width
-    while rights.link(chain) is some(link) {
-      decreases length
-      invariant rights.has(chain, length)
+    var grid = Term(), chain = partial.right, copied: Size = 0
+    for done, column in columns {
+      invariant rights.has(chain, columns.size - done)
+      invariant copied == if done == 0 { 0 } else { columns[done - 1].at + 1 }
       invariant pieces.count() >= (old pieces).count()
         and pieces.has_all(grids)
         and pieces.has(grid)
       invariant every _, term in folded_columns { pieces.has(term) }
 
+      link = rights.link(chain) else panic("each column has a link")
+      grid.extend(rows[0][copied..column.at])
       grid.extend(
         folded_columns.get_or_insert_by(link.item, () => fold_column(edit pieces, link.item))
       )
       chain = link.rest
-      spec length -= 1
+      copied = column.at + 1
     }
 
+    grid.extend(rows[0][copied..])
     grids.push(grid)
   }
 
   grids
 }
 
-spec fn are_pieces(pieces: Pieces, chains: Chains<Piece>) -> Bool {
-  every link, _ in chains.lengths { link.item < pieces.count() }
+type Column { at: Size, cells: List<Cell> }
+
+// Two of a column's cells have the same `left` just when their rows are the same up to there.
+type Cell { left: Size, value: Piece }
+
+// The other columns can't merge anything, and are about half of them or more.
+fn varying_columns(rows: [Term]) -> List<Column> {
+  proved require rows.size > 0 and every row in rows { row.size == rows[0].size }
+  claim are_in_order(result, rows[0].size) and every column in result { column.is_of(rows) }
+  claim never panics
+
+  var columns = List<Column>(), lefts = List.filled(rows.size, Size(0))
+  for at, first in rows[0] {
+    invariant are_in_order(columns, at) and every column in columns { column.is_of(rows) }
+
+    if rows.all(row => row[at] == first) { continue }
+    cells = List.filled_by(rows.size, row => Cell { left: lefts[row], value: rows[row][at] })
+    var distinct = Map<Cell, Bool>()
+    for row, cell in cells { lefts[row] = distinct.position_or_insert(cell, true) }
+
+    columns.push(Column { at, cells })
+  }
+
+  columns
+}
+
+spec fn are_in_order(columns: [Column], width: Int) -> Bool {
+  (every column in columns { column.at < width })
+    and every later in 1..columns.size { columns[later - 1].at < columns[later].at }
+}
+
+spec fn Column.is_of(self, rows: [Term]) -> Bool {
+  @cells.size == rows.size
+    and every row, cell in @cells { @at < rows[row].size and cell.value == rows[row][@at] }
 }
 
 spec fn are_columns(pieces: Pieces, chains: Chains<List<Piece>>) -> Bool {
@@ -170,18 +197,6 @@ fn Chains.add(edit self, rest: Chain, take item: T) -> Chain {
   claim never panics
 
   @lengths.position_or_insert(Link { item, rest }, @length(rest) + 1)
-}
-
-// Returns a chain whose first link has the last item.
-fn Chains.of(edit self, items: [T]) -> Chain {
-  claim @extends(old self) and @has(result, items.size)
-  claim every link, _ in @lengths { (old @lengths).has(link) or items.has(link.item) }
-  claim never panics
-
-  var chain: Chain = none
-  for item in items { chain = @add(chain, item) }
-
-  chain
 }
 
 fn Chains.link(self, chain: Chain) -> read Link<T>? {
