@@ -63,7 +63,7 @@ fn fold_set(names: [Str]) -> Text {
 // The search isn't proved to be right, and a wrong expression could send a command to the wrong
 // machines. So what it proposes is only used once it's been checked. The plain list is always
 // right, and hides a slip in the search, so tests/folding.tests looks at the proposals themselves.
-fn accept_or_list(take proposed: Text, names: [Str]) -> Text {
+internal fn accept_or_list(take proposed: Text, names: [Str]) -> Text {
   claim has_exactly(result, names)
   claim result.size <= syntax.plain_list_size(names)
 

@@ -6,7 +6,7 @@ pub data TooMuchWork {}
 
 pub fn Budget.new(steps: Size) -> Budget { Budget { steps } }
 
-// A step stands for about 8 bytes that are kept, or 30 nanoseconds.
+// A step stands for up to about 3 bytes that are kept, or 15 nanoseconds.
 pub fn Budget.spend(edit self, steps: i128) fails TooMuchWork {
   require steps >= 0
 

@@ -7,6 +7,7 @@ import ../braces
 import ./budget { Budget, TooMuchWork }
 import ./building
 import ./counting
+import ./folding
 import ./listing
 import ./matching { Matcher }
 import ./states { States }
@@ -42,24 +43,42 @@ const most_weight = most_listed * longest_usual_name
 // Looking a name up takes about a step for each of its bytes and each of the expression's.
 const most_lookup_steps = 200_000_000
 
-const most_steps = 100_000_000
+// This many of a Budget's steps take up to about 4 seconds, or 750 MB.
+const most_steps = 250_000_000
 
 pub fn combine(operation: Operation, first: Str, second: Str) -> Text fails CombineError {
   (a, b) = (Operand(first, :first), Operand(second, :second))
+
+  // The work could depend on the inputs' order, so where that's free, they're put in one order.
+  if operation is not :difference and second < first {
+    answer_for(operation, b, a)
+  } else {
+    answer_for(operation, a, b)
+  }
+}
+
+fn answer_for(operation: Operation, a: Operand, b: Operand) -> Text fails CombineError {
   listed = by_listing(operation, a, b)
   if listed is some(names) and weight_of(names) <= most_weight { return braces.fold(names) }
 
-  // The steps could depend on the inputs' order, so they're put in one order where it's free.
-  (early, late) = if operation is not :difference and second < first { (b, a) } else { (a, b) }
-  answer = by_states(operation, early.tokens, late.tokens) catch _ {
-    // Only a union can be listed and still be too heavy, and then by at most twice.
-    return braces.fold(listed else fail :too_complex)
+  answer = by_states(operation, a.tokens, b.tokens) catch _ {
+    names = listed else fail :too_complex
+    if names.any(name => name.size > longest_usual_name) { fail :too_complex }
+    return shared_in_batches(names)
   }
 
   match answer {
     :written(expression) => expression
     :names(names) => braces.fold(names)
   }
+}
+
+// For a union of two listed inputs that's too heavy to fold, and too irregular for an automaton. It
+// skips the search for grids, which could take 15 seconds.
+fn shared_in_batches(names: [Text]) -> Text {
+  sorted = names.map(name => name[..]).sorted()
+  batches = sorted.chunks(most_listed)
+  batches.map(batch => braces.accept_or_list(folding.shared_expression(batch), batch)).join(",")
 }
 
 // The names are folded once the states have been freed.
@@ -100,10 +119,8 @@ fn few_names(tokens: [Token]) -> List<Text>? {
   names
 }
 
-// Long names can nest more deeply, so each of their bytes takes more memory to fold.
-fn weight(name: Str) -> Int {
-  if name.size <= longest_usual_name { name.size } else { 3 * name.size }
-}
+// Long names can nest more deeply, which takes more memory to fold, so later bytes count for three.
+fn weight(name: Str) -> Int { name.size + 2 * max(name.size - longest_usual_name, 0) }
 
 fn weight_of(names: [Text]) -> i128 { names.sum(name => i128(weight(name))) }
 

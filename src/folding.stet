@@ -38,6 +38,16 @@ pub fn compact_expression(names: [Str]) -> Text {
   pieces.expression(listed)
 }
 
+// A quicker search, which finds shared text and runs, but no grids beyond those.
+pub fn shared_expression(names: [Str]) -> Text {
+  proved require not names.is_empty()
+
+  var pieces = Pieces()
+  rows = rows_of(edit pieces, names)
+  joined = sharing.join(edit pieces, rows)
+  pieces.expression(joined)
+}
+
 fn rows_of(edit pieces: Pieces, names: [Str]) -> List<Term> {
   claim pieces.count() >= (old pieces).count() and pieces.has_all(result)
   claim result.size == names.size

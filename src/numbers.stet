@@ -33,7 +33,7 @@ pub fn Writer.label_for(edit self, edit sets: States, numerals: [State]) -> Labe
   key = numerals.map(state => state.id)
   if @labels.get(key) is some(label) { return label }
 
-  sets.budget.spend(40 + numerals.size)
+  sets.budget.spend(80 + numerals.size)
   label = @new_label_for(edit sets, numerals)
   @labels[key] = label
   label

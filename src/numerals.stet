@@ -108,7 +108,7 @@ fn Finder.progression_of(edit self, state: State, edit budget: Budget) -> Progre
   if state.is_end { return Progression.of(0) }
   if @progressions.get(state.id) is some(known) { return known }
 
-  budget.spend(10 + state.edges.size)
+  budget.spend(25 + state.edges.size)
   var values: Progression? = none
   for at, edge in state.edges {
     later = @progression_of(edge.to, edit budget).map(each => each.shifted(value_of(edge)))

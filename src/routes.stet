@@ -35,7 +35,9 @@ pub fn shortened(take start: Ways, take stops: List<Stop>, edit budget: Budget) 
 
     start = bypassing(removed, start, edit budget)
     stops = kept
-    if removed.is_empty() { allowed = min(2 * allowed + 1, plenty) }
+
+    // Taking stops out can make others free, so a large graph is the only one that's hurried.
+    if removed.size <= stops.size / 100 { allowed = min(2 * allowed + 1, plenty) }
   }
 
   start
@@ -80,7 +82,7 @@ fn bypassing(removed: Map<Size, Ways>, take ways: Ways, edit budget: Budget) -> 
   var direct = Ways()
   for to, label in ways {
     if removed.get(to) is some(onward) {
-      budget.spend(20 * onward.size)
+      budget.spend(40 * onward.size)
       for next, rest in onward { add_way(edit direct, next, labels.product(label, rest)) }
     } else {
       add_way(edit direct, to, label)

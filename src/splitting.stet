@@ -42,7 +42,7 @@ pub fn split(edit sets: States, state: State, cut: Cut, edit known: Splits) -> L
     }
   }
 
-  sets.budget.spend(15 + 2 * drafts.size)
+  sets.budget.spend(30 + 6 * drafts.size)
   parts =
     drafts.map((_, draft) => Part { heads: sets.make(draft.is_end, draft.edges), rest: draft.rest })
   known[(cut, state.id)] = parts

@@ -44,7 +44,7 @@ pub fn States.make(edit self, is_end: Bool, take edges: List<Edge>) -> State {
   key = (is_end, edges.map(edge => (edge.char, edge.to.id)))
   if @known.get(key) is some(state) { return state }
 
-  @budget.spend(30 + 5 * edges.size)
+  @budget.spend(65 + 11 * edges.size)
   var count: Amount = Int(is_end), escaped_size: Amount = 0, height: Amount = 0
   for edge in edges {
     size = if edge.char is '{' | '}' | ',' | '\\' { 2 } else { edge.char.utf8_size() }
@@ -80,7 +80,7 @@ pub fn States.combine(edit self, operation: Operation, a: State, b: State) -> St
 
   if @combined.get((operation, a.id, b.id)) is some(state) { return state }
 
-  @budget.spend(12 + a.edges.size + b.edges.size)
+  @budget.spend(24 + a.edges.size + b.edges.size)
   var edges = List<Edge>(), left = a.edges[..], right = b.edges[..]
   while not left.is_empty() or not right.is_empty() {
     if right.is_empty() or (not left.is_empty() and left[0].char < right[0].char) {

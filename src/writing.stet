@@ -43,10 +43,10 @@ fn Graph.ways_from(edit self, edit sets: States, state: State) -> Ways {
   }
 
   for (label, next) in @steps_from(edit sets, state) {
-    sets.budget.spend(15)
+    sets.budget.spend(25)
     routes.add_way(edit ways, next.id, label)
     if @seen.add(next.id) {
-      sets.budget.spend(30)
+      sets.budget.spend(70)
       onward = @ways_from(edit sets, next)
       @stops.push(Stop { id: next.id, ways: onward })
     }
@@ -106,7 +106,7 @@ fn by_character(edit sets: States, edges: [Edge]) -> List<Part> {
 fn Graph.folded(edit self, edit sets: States, heads: State) -> Label {
   if @labels.get(heads.id) is some(label) { return label }
 
-  sets.budget.spend(100 * heads.count + heads.escaped_size)
+  sets.budget.spend(200 * heads.count + heads.escaped_size)
   label = labels.of(braces.fold(states.names_of(heads, edit sets.budget)))
   @labels[heads.id] = label
   label

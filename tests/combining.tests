@@ -74,3 +74,21 @@ test "some jobs are taken out of a million million" {
   expect left.size <= 60 and count(left).decimal() == "999999999100"
   expect has(left, "job99") and not has(left, "job100")
 }
+
+test "a grid of a million less one name is a few products" {
+  expect difference(`dc{0..9}-rack{000..399}-node{000..249}`, "dc3-rack007-node100")
+    == `dc{{0..2},{4..9}}-rack{000..399}-node{000..249},`
+      + `dc3-rack{{{000..006},{008..399}}-node{000..249},007-node{{000..099},{101..249}}}`
+}
+
+test "a large answer is the same either way round, and spells each name once" {
+  (a, b) = (`n{1..600000},n{400000..700000}`, `n{1..9}{00000..99999}`)
+  expect union(a, b) == `n{1..999999}` and union(b, a) == `n{1..999999}`
+  expect intersection(a, b) == `n{100000..700000}` and intersection(b, a) == `n{100000..700000}`
+}
+
+test "names of over 1,000 characters are only combined by listing them" {
+  start = "x".repeat(1000)
+  expect difference(start + `{1..9}`, start + "9") == start + `{1..8}`
+  expect difference(start + `{1..999999}`, start + "9") fails :too_complex
+}

@@ -1,0 +1,124 @@
+// Runs the largest combinations that are never refused, and hostile inputs of a megabyte, through
+// the built package. Each call has to end within 10 seconds, and all of them within 1 GB.
+
+import braces
+import random { Rng }
+import unix { Process }
+
+data Failed { case: Text }
+
+fn usage() -> (Duration, Int) {
+  :ok(user, system, bytes) = Process.resource_usage() else panic("a process can see its own usage")
+  (Duration.from_ms((user + system) / 1000), bytes)
+}
+
+fn check(case: Str, holds: fn() -> Bool fails braces.CombineError | braces.SyntaxError) {
+  (start, _) = usage()
+  if not holds() { fail Failed { case } }
+  (end, bytes) = usage()
+  if end - start > 10s or bytes > 1_000_000_000 {
+    fail Failed { case: "{case}: {end - start}, {bytes} bytes" }
+  }
+}
+
+fn has_count(expression: Str, expected: u64) -> Bool {
+  braces.count(expression).to_u64() == expected
+}
+
+fn is_refused(first: Str, second: Str) -> Bool {
+  _ = braces.difference(first, second) catch error { return error is :too_complex }
+  false
+}
+
+fn word(edit rng: Rng, alphabet: Str, size: Size) -> Text {
+  List.filled_by(size, _ => "{Char(alphabet[rng.below(alphabet.size)])}").join("")
+}
+
+fn group(values: [Text]) -> Text { "\{{values.join(",")}\}" }
+
+fn look_up() {
+  ones = "1".repeat(249) + "x"
+  check(
+    "ranges that all match",
+    () => not braces.has(`{,{1..999999999999999999}}`.repeat(38_000), ones),
+  )
+  check(
+    "deep nesting",
+    () => not braces.has(`{,1}`.repeat(250) + `{`.repeat(333_000) + `,}`.repeat(333_000), ones),
+  )
+  check("a long name", () => braces.has(`{a,b}`.repeat(200_000), "ab".repeat(100_000)))
+}
+
+fn combine_listed_inputs() {
+  (grid, other) = (`{0..9}-`.repeat(5) + "1-".repeat(45), "2-".repeat(45) + `{0..9}-`.repeat(5))
+  check("100,000 names of 100 bytes", () => braces.difference(grid, other) == grid)
+  check("twice as many", () => has_count(braces.union(grid, other), 200_000))
+
+  // Nothing is shared between the products, so their automaton is too large.
+  var rng = random.new(1)
+  irregular = List.filled_by(
+    2,
+    _ => List
+      .filled_by(
+        3000,
+        _ => List
+          .filled_by(5, _ => group(["a", "b"].map(end => word(edit rng, "-.012", 19) + end).list()))
+          .join(""),
+      )
+      .join(","),
+  )
+  check(
+    "twice as many, with no shape",
+    () => has_count(braces.union(irregular[0], irregular[1]), 2 * 3000 * 32),
+  )
+
+  few = "1".repeat(96) + `{000..999}x`
+  hostile = `{,{1..999999999999999999}}`.repeat(38) + "x"
+  check(
+    "1,000 names in 1,000 bytes",
+    () => braces.intersection(hostile, few) == braces.fold(braces.expand(few).list()),
+  )
+}
+
+// Takes 1,000 of a grid's names out of it, and puts them back.
+fn check_holes(case: Str, grid: Str, holes: [Text]) {
+  list = holes.join(",")
+  check(case, () => {
+    rest = braces.difference(grid, list)
+    braces.count(rest).add(braces.count(list)) == braces.count(grid)
+      and not holes[..20].any(hole => braces.has(rest, hole))
+  })
+
+  check(case, () => braces.count(braces.union(list, grid)) == braces.count(grid))
+}
+
+fn combine_grids() {
+  var rng = random.new(2)
+  for alphabet in ["abcdefghijklmnopqrstuvwxyz", "abcdefghijklmnopqrstuvwxyz0123456789"] {
+    fields = List.filled_by(8, _ => List.filled_by(100, _ => word(edit rng, alphabet, 11)))
+    holes = List.filled_by(1000, _ => fields.map(words => words[rng.below(100)]).join("-"))
+    check_holes("words of {alphabet}", fields.map(group).join("-"), holes)
+  }
+
+  largest = 987_654_321_987_654_321
+  holes = List.filled_by(1000, _ => List.filled_by(5, _ => "{rng.below(largest)}").join("."))
+  check_holes("wide ranges", List<Text>.filled(5, "\{0..{largest}\}").join("."), holes)
+}
+
+fn refuse_hostile_inputs() {
+  check(
+    "large steps",
+    () => is_refused(`{1..999999999999999999..999983}`, `{1..999999999999999999..1000003}`),
+  )
+  check("many states", () => is_refused(`{,a,b}`.repeat(30) + "a" + `{a,b}`.repeat(30), "a"))
+  check("many ranges", () => is_refused(`{1..999999999999999999}`.repeat(43_000), "1"))
+  check("many long names", () => is_refused("x".repeat(999_000) + `{1..99999}`, "x"))
+  check("deeply nested names", () => is_refused(`{b,a-`.repeat(3100) + "b" + `}`.repeat(3100), ""))
+}
+
+fn main() {
+  look_up()
+  combine_listed_inputs()
+  combine_grids()
+  refuse_hostile_inputs()
+}
