@@ -139,6 +139,14 @@ pub fn count(expression: Str) -> big.Nat fails SyntaxError {
 // Says whether `expand` would list this name, without searching through the others. The name is
 // plain text, with no escapes.
 pub fn has(expression: Str, name: Str) -> Bool fails SyntaxError {
+  claim if succeeds {
+    mistake_in(expression) is none and result == names_of(expression).has(name.bytes)
+  }
+
+  claim if fails error { mistake_in(expression) == syntax.mistake_of(error) }
+  claim never panics
+  claim terminates
+
   Matcher(syntax.tokenize(expression)).has(name)
 }
 

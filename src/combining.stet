@@ -98,6 +98,7 @@ fn by_states(operation: Operation, first: [Token], second: [Token]) -> Answer {
 
 // An input, and its names if there are few enough to list. Those are sorted and distinct.
 type Operand { expression: Str, tokens: List<Token>, names: List<Text>? }
+  claim @tokens.size == 0 or syntax.is_one_group(@tokens)
 
 fn Operand.new(expression: Str, input: Input) -> Operand fails CombineError {
   tokens = syntax.tokenize(expression) catch error { fail :malformed(input, error) }
@@ -105,6 +106,8 @@ fn Operand.new(expression: Str, input: Input) -> Operand fails CombineError {
 }
 
 fn few_names(tokens: [Token]) -> List<Text>? {
+  proved require tokens.size == 0 or syntax.is_one_group(tokens)
+
   if (try counting.count(tokens).to_u64()) > most_listed { return none }
 
   var names = List<Text>(), total = 0

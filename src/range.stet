@@ -15,6 +15,13 @@ pub type Style = digits(Size) | letter
 
 pub spec fn Style.can_write(self, value: Int) -> Bool { self is :digits(_) or 0 <= value < 128 }
 
+pub spec fn Style.bytes(self, value: Int) -> Name {
+  match self {
+    :digits(width) => zero_padded(value, width)
+    :letter => [u8.wrap(value)]
+  }
+}
+
 // The values go from `first` toward `last`, which may be up or down, and don't pass it.
 pub data Range { first: Number, last: Number, step: Step, style: Style }
   where style is :digits(_) or (0 <= first < 128 and 0 <= last < 128)
@@ -99,7 +106,18 @@ pub fn Range.value(self, index: Int) -> Number {
 }
 
 pub fn Range.has(self, value: Number) -> Bool {
+  claim if result { @values().has(@style.bytes(value)) } by {
+    prove if result {
+      @values()[(value - @first).abs() / @step] == @style.bytes(value)
+    }
+  }
+
   min(@first, @last) <= value <= max(@first, @last) and (value - @first).abs() % @step == 0
+}
+
+pub proof fn Range.has_its_values(self, index: Int) {
+  require 0 <= index < @size()
+  claim @has(@value(index)) and @values()[index] == @style.bytes(@value(index))
 }
 
 // Adds the value at this index to the text.
@@ -122,6 +140,7 @@ pub fn Style.write(self, value: Number, edit out: Text) {
 pub fn Style.written(self, value: Number) -> Text {
   proved require @can_write(value)
   claim not result.is_empty() and every byte in result.bytes { byte < 128 }
+  claim result == @bytes(value)
   claim never panics
 
   var written = ""

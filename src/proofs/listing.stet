@@ -1,9 +1,9 @@
 part of listing
 
-spec fn endings_at(tokens: [Token], at: Int) -> List<Name> { reading_at(tokens, at).endings }
+pub spec fn endings_at(tokens: [Token], at: Int) -> List<Name> { reading_at(tokens, at).endings }
 
 // The endings from the start of the later alternatives, in the innermost group at this token.
-spec fn later_at(tokens: [Token], at: Int) -> List<Name> {
+pub spec fn later_at(tokens: [Token], at: Int) -> List<Name> {
   group = reading_at(tokens, at).groups.last() else return []
   group.later
 }
@@ -29,7 +29,7 @@ spec fn is_link(tokens: [Token], at: Int, link: Link) -> Bool {
       or leads_to(tokens, at + 1, link.next_comma, later_at(tokens, at + 1)))
 }
 
-spec fn are_links(tokens: [Token], links: [Link]) -> Bool {
+pub spec fn are_links(tokens: [Token], links: [Link]) -> Bool {
   links.size == tokens.size and every at in 0..tokens.size { is_link(tokens, at, links[at]) }
 }
 
