@@ -153,15 +153,24 @@ pub fn has(expression: Str, name: Str) -> Bool fails SyntaxError {
 // Returns an expression for the names that are in either of these. Like an intersection or a
 // difference, it spells each name once, and up to 100,000 names it's what `fold` would give.
 pub fn union(first: Str, second: Str) -> Text fails CombineError {
+  claim never panics except ["deep recursion"]
+  claim terminates
+
   combining.combine(:union, first, second)
 }
 
 // Returns an expression for the names that are in both of these.
 pub fn intersection(first: Str, second: Str) -> Text fails CombineError {
+  claim never panics except ["deep recursion"]
+  claim terminates
+
   combining.combine(:intersection, first, second)
 }
 
 // Returns an expression for the names that are in the first of these, and not in the second.
 pub fn difference(first: Str, second: Str) -> Text fails CombineError {
+  claim never panics except ["deep recursion"]
+  claim terminates
+
   combining.combine(:difference, first, second)
 }

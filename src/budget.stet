@@ -1,7 +1,7 @@
 // Limits the work of one combination. It counts steps and not time, so that the same inputs are
 // always refused or always answered.
 
-pub type Budget { steps: Size }
+pub type Budget { pub readonly steps: Size }
 pub data TooMuchWork {}
 
 pub fn Budget.new(steps: Size) -> Budget { Budget { steps } }

@@ -5,15 +5,21 @@ import ./range { Range, max_digits }
 import ./states { Edge, State, States, deepest }
 import ./syntax { Token }
 
+const largest_scale = 10.pow(max_digits)
+
 // The ways to finish a name from a group's end, and from the alternatives that have been read.
 type Group { after: State, alternatives: List<State> }
 
 // It goes from the last token to the first, keeping the ways to finish a name from there.
 pub fn state_of(edit states: States, tokens: [Token]) -> State {
+  proved require tokens.size == 0 or syntax.is_one_group(tokens)
+
   if tokens.is_empty() { return states.no_names() }
 
   var endings = states.empty_name(), groups = List<Group>()
-  for token in reverse tokens {
+  for at, token in reverse tokens {
+    invariant groups.size == syntax.depth(tokens[..at])
+
     match token {
       :text(text) => endings = states.prefixed(text, endings)
       :range(range) => endings = after_range(edit states, range, endings)
@@ -69,7 +75,7 @@ fn after_numbers(edit states: States, values: Progression, width: Int, endings: 
     low = scale
   }
 
-  states.prefixed("0".repeat(max(width - max_digits, 0)), states.union_of(by_size))
+  states.prefixed("0".repeat(max(width, max_digits) - max_digits), states.union_of(by_size))
 }
 
 // The values are below `scale`, which is a power of ten, and each has a digit for each of its
@@ -81,6 +87,7 @@ fn after_digits(
   endings: State,
   edit built: Map<(Progression, Int), State>,
 ) -> State {
+  proved require 0 <= scale <= largest_scale
   max_depth deepest
 
   unit = scale / 10

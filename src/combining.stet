@@ -61,7 +61,7 @@ fn answer_for(operation: Operation, a: Operand, b: Operand) -> Text fails Combin
   listed = by_listing(operation, a, b)
   if listed is some(names) and weight_of(names) <= most_weight { return braces.fold(names) }
 
-  answer = by_states(operation, a.tokens, b.tokens) catch _ {
+  answer = by_states(operation, a, b) catch _ {
     names = listed else fail :too_complex
     if names.any(name => name.size > longest_usual_name) { fail :too_complex }
     return shared_in_batches(names)
@@ -84,10 +84,10 @@ fn shared_in_batches(names: [Text]) -> Text {
 // The names are folded once the states have been freed.
 type Answer = names(List<Text>) | written(Text)
 
-fn by_states(operation: Operation, first: [Token], second: [Token]) -> Answer {
+fn by_states(operation: Operation, first: Operand, second: Operand) -> Answer {
   var sets = States(Budget(most_steps))
-  a = building.state_of(edit sets, first)
-  b = building.state_of(edit sets, second)
+  a = building.state_of(edit sets, first.tokens)
+  b = building.state_of(edit sets, second.tokens)
   answer = sets.combine(operation, a, b)
   if answer.count > most_listed { return :written(writing.expression_for(edit sets, answer)) }
 
@@ -146,7 +146,7 @@ fn by_listing(operation: Operation, a: Operand, b: Operand) -> List<Text>? {
 // Returns the names that the other input has, or those that it hasn't, unless that's too much work.
 fn looked_up(names: [Text], other: Operand, is_in_other: Bool) -> List<Text>? {
   offsets = names.sum(name => i128(name.size) + 1)
-  if offsets * other.expression.size > most_lookup_steps { return none }
+  if offsets > most_lookup_steps / (other.expression.size + 1) { return none }
 
   matcher = Matcher(other.tokens)
   names.filter(name => matcher.has(name) == is_in_other)

@@ -46,7 +46,7 @@ pub fn product(a: Label, b: Label) -> Label {
 // Returns a label for the names of all these, which have none in common.
 pub fn any_of(take parts: List<Label>) -> Label {
   if parts is [only] { return only }
-  size = parts.sum(part => i128(part.size)) + parts.size - 1
+  size = parts.sum(part => i128(part.size)) + max(parts.size - 1, 0)
   Frozen.of(Tree { size: Amount(min(size, plenty)), is_list: true, parts })
 }
 

@@ -85,7 +85,11 @@ fn Writer.new_label_for(edit self, edit sets: States, numerals: [State]) -> Labe
 
 fn listed(runs: [Run]) -> Label { labels.of(runs.map(run => run.written()).join(",")) }
 
-fn items_of(runs: [Run]) -> Int { runs.sum(run => run.items()) }
+fn items_of(runs: [Run]) -> Int {
+  claim 0 <= result <= 3 * runs.size
+
+  runs.sum(run => run.items())
+}
 
 // Returns the digits that all the numerals begin with, short of the last, and what's left of them.
 fn common_start(numerals: [State], edit budget: Budget) -> (Text, Numerals) {
@@ -136,8 +140,13 @@ fn Writer.best_tail_size(edit self, inner: [State], edit budget: Budget) -> Size
 
 // Returns how many items it takes to list the runs of each set, or none if that's over `most`.
 fn Writer.items_in(edit self, sets: [Numerals], most: Int, edit budget: Budget) -> Int? {
+  proved require 0 <= most <= 1 << 62
+  claim if succeeds and result is some(items) { 0 <= items <= most }
+
   var total = 0
   for numerals in sets {
+    invariant 0 <= total <= most
+
     runs = try @finder.runs_in(numerals, most - total, edit budget)
     total += items_of(runs)
     if total > most { return none }

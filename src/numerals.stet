@@ -3,7 +3,7 @@
 import ./budget { Budget }
 import ./progression { Progression }
 import ./range { Number, Range, Style, max_digits }
-import ./states { State, deepest }
+import ./states { Edge, State, deepest }
 
 // A state of numerals for each width that there is, from the narrowest up.
 pub type Numerals = List<State>
@@ -52,7 +52,8 @@ pub fn Finder.runs_in(edit self, numerals: [State], most: Int, edit budget: Budg
   runs
 }
 
-// Adds the state's values, each raised by `base`. Stops and returns false at over `most` runs.
+// Adds the state's values, each raised by `base`. Stops and returns false at over `most` runs, or
+// at a value that's too large for a range.
 fn Finder.add_runs(
   edit self,
   state: State,
@@ -66,12 +67,12 @@ fn Finder.add_runs(
 
   budget.spend(3)
   if state.count != 2 and @progression_of(state, edit budget) is some(values) {
-    add_run(edit runs, Run { values: values.shifted(base), width })
+    add_run(edit runs, Run { values: values.shifted(base) else return false, width })
     return runs.size <= most
   }
 
   for edge in state.edges {
-    raised = base + value_of(edge)
+    raised = raised_by(edge, base) else return false
     if not @add_runs(edge.to, raised, width, most, edit runs, edit budget) { return false }
   }
 
@@ -98,8 +99,11 @@ fn add_run(edit runs: List<Run>, run: Run) {
   runs.push(run)
 }
 
-// What an edge's digit is worth in its place.
-fn value_of(edge: states.Edge) -> Number { (Int(edge.char) - '0') * 10.pow(edge.to.height) }
+// Adds what an edge's digit is worth in its place. Returns none if that's too large for a range.
+fn raised_by(edge: Edge, base: Number) -> Number? {
+  worth = try (try 10.checked_pow(edge.to.height)).checked_mul(Int(edge.char) - '0')
+  Number.of(try worth.checked_add(base))
+}
 
 // Returns the state's values, if they're evenly spaced.
 fn Finder.progression_of(edit self, state: State, edit budget: Budget) -> Progression? {
@@ -111,7 +115,11 @@ fn Finder.progression_of(edit self, state: State, edit budget: Budget) -> Progre
   budget.spend(25 + state.edges.size)
   var values: Progression? = none
   for at, edge in state.edges {
-    later = @progression_of(edge.to, edit budget).map(each => each.shifted(value_of(edge)))
+    later = match (@progression_of(edge.to, edit budget), raised_by(edge, 0)) {
+      (some(rest), some(worth)) => rest.shifted(worth)
+      else => none
+    }
+
     values = if at == 0 {
       later
     } else if (values, later) is (some(a), some(b)) {

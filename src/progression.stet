@@ -2,7 +2,7 @@
 
 import ./range { Number, Step }
 
-pub data Progression { low: Number, high: Number, step: Step }
+pub data Progression { low: Number, high: Number, step: Step } where low <= high
 
 // Returns the numbers from `low` to `high`, or none if there aren't any.
 pub fn Progression.within(self, low: Number, high: Number) -> Progression? {
@@ -18,12 +18,13 @@ pub fn Progression.of(value: Number) -> Progression {
 
 pub fn Progression.size(self) -> Int { (@high - @low) / @step + 1 }
 
-pub fn Progression.shifted(self, by: Number) -> Progression {
-  Progression { ..self, low: @low + by, high: @high + by }
+// Returns none if they'd be too large for a range.
+pub fn Progression.shifted(self, by: Number) -> Progression? {
+  Progression { ..self, low: try Number.of(@low + by), high: try Number.of(@high + by) }
 }
 
 pub fn Progression.without_last(self) -> Progression? {
-  if @low < @high { Progression { ..self, high: @high - @step } } else { none }
+  if @low < @high { @within(@low, @high - 1) } else { none }
 }
 
 // Returns the numbers of both, if the later ones carry on evenly from these.

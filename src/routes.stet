@@ -21,6 +21,8 @@ pub fn add_way(edit ways: Ways, to: Size, take label: Label) {
 pub fn shortened(take start: Ways, take stops: List<Stop>, edit budget: Budget) -> Ways {
   var allowed: Amount = 0
   while not stops.is_empty() {
+    decreases budget.steps
+
     budget.spend(10 * stops.size)
     arrivals = arrivals_at(start, stops, edit budget)
     var removed = Map<Size, Ways>(), kept = List<Stop>()
