@@ -8,7 +8,7 @@ pub module
 must not panic
 
 import big
-import ./src/combining
+import ./src/combining { are_small, are_well_formed, is_answer, is_fair_refusal }
 import ./src/counting
 import ./src/folding
 import ./src/listing
@@ -153,6 +153,12 @@ pub fn has(expression: Str, name: Str) -> Bool fails SyntaxError {
 // Returns an expression for the names that are in either of these. Like an intersection or a
 // difference, it spells each name once, and up to 100,000 names it's what `fold` would give.
 pub fn union(first: Str, second: Str) -> Text fails CombineError {
+  claim if succeeds { are_well_formed(first, second) }
+  claim if fails error { is_fair_refusal(error, first, second) }
+  claim if are_well_formed(first, second) and are_small(:union, first, second) {
+    succeeds and is_answer(result, :union, first, second)
+  }
+
   claim never panics except ["deep recursion"]
   claim terminates
 
@@ -161,6 +167,12 @@ pub fn union(first: Str, second: Str) -> Text fails CombineError {
 
 // Returns an expression for the names that are in both of these.
 pub fn intersection(first: Str, second: Str) -> Text fails CombineError {
+  claim if succeeds { are_well_formed(first, second) }
+  claim if fails error { is_fair_refusal(error, first, second) }
+  claim if are_well_formed(first, second) and are_small(:intersection, first, second) {
+    succeeds and is_answer(result, :intersection, first, second)
+  }
+
   claim never panics except ["deep recursion"]
   claim terminates
 
@@ -169,6 +181,12 @@ pub fn intersection(first: Str, second: Str) -> Text fails CombineError {
 
 // Returns an expression for the names that are in the first of these, and not in the second.
 pub fn difference(first: Str, second: Str) -> Text fails CombineError {
+  claim if succeeds { are_well_formed(first, second) }
+  claim if fails error { is_fair_refusal(error, first, second) }
+  claim if are_well_formed(first, second) and are_small(:difference, first, second) {
+    succeeds and is_answer(result, :difference, first, second)
+  }
+
   claim never panics except ["deep recursion"]
   claim terminates
 

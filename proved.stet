@@ -1,7 +1,7 @@
 // Rules that take several of the package's calls to state. They compare the real calls with each
 // other, so they don't depend on src/meaning.stet being the syntax that was intended.
 
-import ./braces { count, escape, expand, fold }
+import ./braces { count, escape, expand, fold, intersection, union }
 import ./src/meaning
 
 // Listing ends, after exactly as many names as were counted.
@@ -36,4 +36,11 @@ pub fn folded_names_read_back(names: [Str]) -> ProofOnly<Bool> {
   spec none_is_lost_or_repeated = every name in names { spelled.count_of(name.bytes) == 1 }
   spec none_is_added = every name in spelled { names.map(each => each.bytes).has(name) }
   proof_only(none_is_lost_or_repeated and none_is_added)
+}
+
+pub proof fn swapping_changes_nothing(a: Str, b: Str) {
+  claim if union(a, b) succeeds { union(b, a) succeeds and union(a, b) == union(b, a) }
+  claim if intersection(a, b) succeeds {
+    intersection(b, a) succeeds and intersection(a, b) == intersection(b, a)
+  }
 }

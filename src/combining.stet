@@ -3,6 +3,8 @@
 // Inputs with few names are listed and compared. Otherwise each becomes a state of an automaton,
 // whose size depends on its shape and not on its count.
 
+part proofs/combining
+
 import ../braces
 import ./budget { Budget, TooMuchWork }
 import ./building
@@ -10,6 +12,7 @@ import ./counting
 import ./folding
 import ./listing
 import ./matching { Matcher }
+import ./meaning { Name, mistake_in, names_of }
 import ./states { States }
 import ./syntax { SyntaxError, Token }
 import ./writing
@@ -47,6 +50,12 @@ const most_lookup_steps = 200_000_000
 const most_steps = 250_000_000
 
 pub fn combine(operation: Operation, first: Str, second: Str) -> Text fails CombineError {
+  claim if succeeds { are_well_formed(first, second) }
+  claim if fails error { is_fair_refusal(error, first, second) }
+  claim if are_well_formed(first, second) and are_small(operation, first, second) {
+    succeeds and is_answer(result, operation, first, second)
+  }
+
   (a, b) = (Operand(first, :first), Operand(second, :second))
 
   // The work could depend on the inputs' order, so where that's free, they're put in one order.
@@ -58,6 +67,11 @@ pub fn combine(operation: Operation, first: Str, second: Str) -> Text fails Comb
 }
 
 fn answer_for(operation: Operation, a: Operand, b: Operand) -> Text fails CombineError {
+  claim if fails error { error is :too_complex }
+  claim if are_small(operation, a.expression, b.expression) {
+    succeeds and is_answer(result, operation, a.expression, b.expression)
+  }
+
   listed = by_listing(operation, a, b)
   if listed is some(names) and weight_of(names) <= most_weight { return braces.fold(names) }
 
@@ -99,6 +113,8 @@ fn by_states(operation: Operation, first: Operand, second: Operand) -> Answer {
 // An input, and its names if there are few enough to list. Those are sorted and distinct.
 type Operand { expression: Str, tokens: List<Token>, names: List<Text>? }
   claim @tokens.size == 0 or syntax.is_one_group(@tokens)
+  claim syntax.names_in(@tokens) == names_of(@expression)
+  claim is_listing(@names, names_of(@expression))
 
 fn Operand.new(expression: Str, input: Input) -> Operand fails CombineError {
   tokens = syntax.tokenize(expression) catch error { fail :malformed(input, error) }
@@ -107,11 +123,16 @@ fn Operand.new(expression: Str, input: Input) -> Operand fails CombineError {
 
 fn few_names(tokens: [Token]) -> List<Text>? {
   proved require tokens.size == 0 or syntax.is_one_group(tokens)
+  claim is_listing(result, syntax.names_in(tokens))
 
   if (try counting.count(tokens).to_u64()) > most_listed { return none }
 
   var names = List<Text>(), total = 0
+  spec all = syntax.names_in(tokens)
   for name in listing.names_in(tokens) {
+    invariant bytes_in(names) + _rest.remaining() == all and 0 <= total <= most_weight
+    invariant if are_few(all, most_listed) { total <= longest_usual_name * names.size }
+
     total += weight(name)
     if total > most_weight { return none }
     names.push(name)
@@ -129,13 +150,18 @@ fn weight_of(names: [Text]) -> i128 { names.sum(name => i128(weight(name))) }
 
 // Returns the answer's names, if the inputs that they could come from have been listed.
 fn by_listing(operation: Operation, a: Operand, b: Operand) -> List<Text>? {
+  claim if result is some(names) {
+    are_kept(bytes_in(names), operation, a.expression, b.expression)
+  }
+
+  claim if are_small(operation, a.expression, b.expression) {
+    result is some(names) and are_few(bytes_in(names), most_listed)
+  }
+
   match (a.names, b.names, operation) {
-    (some(first), some(second), _) => {
-      (in_first, in_second) = (Set.of(first), Set.of(second))
-      in_first.union(in_second)
-        .filter(name => operation.keeps(in_first.has(name), in_second.has(name)))
-        .keys()
-    }
+    (some(first), some(second), :union) => first + compared(second, first, false)
+    (some(first), some(second), :intersection) => compared(first, second, true)
+    (some(first), some(second), :difference) => compared(first, second, false)
     (some(first), none, :intersection) => looked_up(first, b, true)
     (some(first), none, :difference) => looked_up(first, b, false)
     (none, some(second), :intersection) => looked_up(second, a, true)
@@ -143,8 +169,22 @@ fn by_listing(operation: Operation, a: Operand, b: Operand) -> List<Text>? {
   }
 }
 
-// Returns the names that the other input has, or those that it hasn't, unless that's too much work.
+// Returns the names that are among the others, or those that aren't.
+fn compared(names: [Text], others: [Text], is_in_other: Bool) -> List<Text> {
+  claim is_selection(bytes_in(result), bytes_in(names), bytes_in(others), is_in_other)
+
+  set = Set.of(others)
+  names.filter(name => set.has(name) == is_in_other)
+}
+
+// The same for an input that isn't listed, unless that's too much work.
 fn looked_up(names: [Text], other: Operand, is_in_other: Bool) -> List<Text>? {
+  claim if result is some(kept) {
+    is_selection(bytes_in(kept), bytes_in(names), names_of(other.expression), is_in_other)
+  }
+
+  claim if can_look_up(bytes_in(names), other.expression) { result is not none }
+
   offsets = names.sum(name => i128(name.size) + 1)
   if offsets > most_lookup_steps / (other.expression.size + 1) { return none }
 
