@@ -1,7 +1,9 @@
 # Notes
 
 ## Open questions
-None.
+- **Is "an expression of up to 100,000 names" measured by `count`, or by its different names?** The
+  promises never to refuse are kept by `count`, as are those about 1,000 names. An input that repeats
+  a few names a great many times is usually answered too, but could be too complex.
 
 ## Rules that must always hold
 1. Expanding what I folded gives me exactly my names, each once, with none added or lost.

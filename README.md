@@ -2,7 +2,7 @@
 
 A Stet package that folds lists of similar names into brace expressions such as
 `rack{1..4}-node{01..16}`, and counts or lists the names in such an expression without building them
-all at once.
+all at once. It also combines two expressions, and looks a name up in one, however many they have.
 
 Add it to your project with `stet add PATH/TO/THIS/FOLDER ops/braces`, and then:
 
@@ -16,6 +16,11 @@ fn main() {
   fleet = `rack{1..4}-node{01..16}`
   Console.print("{braces.count(fleet)}")  // 64
   for name in braces.expand(fleet) { Console.print(name) }  // rack1-node01, rack1-node02, ...
+
+  up = braces.difference(fleet, `rack{1..4}-node{15,16}`)  // rack{1..4}-node{01..14}
+  Console.print("{braces.has(up, "rack2-node15")}")  // false
+  Console.print(braces.union(`n{1..5}`, `n{3..8}`))  // n{1..8}
+  Console.print(braces.intersection(`n{1..10}`, `n{01..10}`))  // n10
 }
 ```
 
@@ -27,8 +32,14 @@ demo/main.stet is a longer example, which also handles a malformed expression.
 | `expand(expression)` | Returns an iterator that builds each name as you ask for it. |
 | `count(expression)` | Returns how many names there are, as a `big.Nat`, without listing them. Check it before you collect the names of an expression that someone else wrote. |
 | `escape(name)` | Escapes a name, for use inside an expression of your own. |
+| `has(expression, name)` | Says whether `expand` would list the name, which is plain text with no escapes. It's never refused for size. |
+| `union(first, second)` | Returns an expression for the names in either. |
+| `intersection(first, second)` | Returns an expression for the names in both. |
+| `difference(first, second)` | Returns an expression for the names in the first but not the second. |
 
-`expand` and `count` fail with a `SyntaxError`, which has the `problem` and its byte `offset`.
+`expand`, `count` and `has` fail with a `SyntaxError`, which has the `problem` and its byte `offset`.
+Combining fails with a `CombineError`. That's `:malformed(input, error)`, where the input is
+`:first` or `:second` and the error is a `SyntaxError`, or else it's `:too_complex`.
 
 A count doesn't say how long the names are. Each can be about as long as the expression, so limit
 its size too before you collect them.
@@ -73,6 +84,39 @@ about 3 seconds and 650 MB, and a million random words in about 11. Long names t
 take over 100 times their size in memory. Listing ten million names takes 0.2 seconds, and under
 1 MB.
 
+## Combining
+Names are compared byte for byte, however they're spelled, and the answer spells each once. Up to
+100,000 names, it's the text that `fold` gives for them. A larger answer may be written another way,
+but is never longer than the plain list:
+
+| First | Less | Answer |
+|-|-|-|
+| `job{1..1000000000000}` | `job{5..10}` | `job{{1..4},{11..1000000000000}}` |
+| `10.{0..255}.0.1:{1..65535}` | `10.7.0.1:22` | `10.{{{0..6},{8..255}}.0.1:{1..65535},7.0.1:{{1..21},{23..65535}}}` |
+
+Where names have up to 100 bytes, these are never refused:
+- Two expressions that each have a `count` of up to 100,000.
+- An intersection where either has a count of up to 1,000, or a difference where the first has, and
+  the other is any expression of up to 1,000 bytes.
+- A grid of any count with another, or with up to 1,000 listed names, either way round. Here a grid
+  is one product of up to eight fields with punctuation between them. Each is a list of up to 100
+  words or a range of step 1, and may have fixed text around it.
+
+**The limit.** Inputs with few names are listed. Others become automata, whose size depends on their
+shape and not their count, and then a combination is too complex if any of these holds:
+- It takes over 250 million steps, which is up to about 4 seconds or 750 MB. Steps are counted, not
+  timed, so the same inputs are always refused or always answered. A long range with a step can
+  reach that, as in `{1..1000000000000}` less `{1..1000000000000..97}`. So can two megabytes of
+  unrelated names.
+- It has to follow a name for over 1,000 characters.
+- Its answer has up to 100,000 names, and they're too large to fold: over 10 million bytes in all,
+  where each byte after a name's 100th counts as three.
+
+Taking one name out of a grid of any count takes a few milliseconds. Of the hostile inputs of up to
+a megabyte that were tried, the slowest combination took 7 seconds and the largest 750 MB. `has` took
+up to 5 seconds and 130 MB with a name of 250 bytes. Its time can grow with the expression's size
+times the name's, so limit both if they come from someone else.
+
 ## What's proved, checked and tested
 **Proved,** for every input:
 - Expanding what `fold` returns gives exactly the names that it was passed, each once and byte for
@@ -87,12 +131,21 @@ take over 100 times their size in memory. Listing ten million names takes 0.2 se
 - `expand` lists the names that src/meaning.stet defines, in its order. An expression is refused
   just when that file finds a mistake in it, with that problem and offset, and before any name is
   listed.
-- `fold`, `count`, `escape`, `expand` and each step of its iterator always end, and never panic.
+- `has` says yes just when `expand` would list the name, and refuses what `expand` does, with the
+  same error.
+- Combining refuses a malformed input with `expand`'s error and which input it's in, the first if
+  it's both. Only well-formed inputs are too complex.
+- If a union or an intersection is answered, swapping its inputs gives the same text.
+- Where names have up to 100 bytes, these are answered with exactly the right names, each once: an
+  intersection or a difference of two counts of up to 100,000, a union of counts that add up to
+  100,000 at most, and the combinations above of 1,000 names with 1,000 bytes. Other combinations'
+  names are only tested.
+- Every call, and each step of `expand`'s iterator, always ends and never panics.
 
 **Where the proofs stop:**
 - They suppose that there's enough memory and stack, and that Stet's own libraries keep their
-  claims. They don't limit time or memory. Only `fold`'s search and the multiplying of huge counts
-  recurse, and both have a bounded depth.
+  claims. They don't limit time or memory. Only `fold`'s search, the work on automata and the
+  multiplying of huge counts recurse, and each has a bounded depth.
 - The search for a short expression isn't proved to be right. Its proposal is **checked on every
   call**, by a check that's proved to let no wrong one through, and `fold` returns the plain list if
   it fails. So a slip in the search would give a longer answer, and never a wrong one.
@@ -103,6 +156,12 @@ take over 100 times their size in memory. Listing ten million names takes 0.2 se
   and offset of each refusal, and ranges of 18 digits.
 - That `fold` is compact: the search's proposals are right, are accepted, and have the grids, runs
   and shared text.
+- That other combinations have the right names, each once, and are readable and no longer than the
+  plain list. The automata and their writer are compared with the plain expander on small sets.
+  Large answers are checked by their counts and by looking names up (test/random_grids.stet).
+- That a small answer is `fold`'s very text.
+- That grids and the larger unions are never refused, and that the calls keep to 10 seconds and 1 GB
+  (test/large_combinations.stet). The costliest grid that was tried took 55% of the limit on steps.
 - That escaped names can be put together with groups of your own.
 - That large inputs take little time (test/large.stet), even where the count is huge
   (test/counting_time.stet), and that counting and listing ten million names takes under 2 MB
