@@ -92,6 +92,15 @@ fn check_holes(case: Str, grid: Str, holes: [Text]) {
   check(case, () => braces.count(braces.union(list, grid)) == braces.count(grid))
 }
 
+// The grid is too large to list, and its answer is the largest that has to be `fold`'s text.
+fn fold_up_to_the_limit() {
+  grid = `a{1..11}-b{1..9091}`
+  check("100,000 names", () => {
+    answer = braces.difference(grid, "a5-b7")
+    has_count(answer, 100_000) and answer == braces.fold(braces.expand(answer).list())
+  })
+}
+
 fn combine_grids() {
   var rng = random.new(2)
   for alphabet in ["abcdefghijklmnopqrstuvwxyz", "abcdefghijklmnopqrstuvwxyz0123456789"] {
@@ -119,6 +128,7 @@ fn refuse_hostile_inputs() {
 fn main() {
   look_up()
   combine_listed_inputs()
+  fold_up_to_the_limit()
   combine_grids()
   refuse_hostile_inputs()
 }
