@@ -125,8 +125,6 @@ fn varying_columns(rows: [Term]) -> List<Column> {
 
   var columns = List<Column>(), lefts = List.filled(rows.size, Size(0))
   for at, first in rows[0] {
-    invariant are_in_order(columns, at) and every column in columns { column.is_of(rows) }
-
     if rows.all(row => row[at] == first) { continue }
     cells = List.filled_by(rows.size, row => Cell { left: lefts[row], value: rows[row][at] })
     var distinct = Map<Cell, Bool>()

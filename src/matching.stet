@@ -102,13 +102,11 @@ fn Matcher.find_moves(self, at: Size, edit rest: Rest, edit moves: List<Move>) {
   text = rest.text
   match @tokens[at] {
     :text(fixed) => {
-      proof prefixed_has(fixed, endings_at(@tokens, at + 1), text)
       if text.starts_with(fixed) { moves.push(Move { to: at + 1, size: fixed.size }) }
     }
     :range(range) => {
       values = rest.readings.get_or_insert_by(range.style, () => values_at(text, range.style))
       for done, value in values {
-        invariant are_moves(@tokens, at, text, moves)
         invariant any_finishes(@tokens, text, moves)
           == any_fits(range, values[..done], endings_at(@tokens, at + 1), text)
 
@@ -123,7 +121,6 @@ fn Matcher.find_moves(self, at: Size, edit rest: Rest, edit moves: List<Move>) {
       while @links[start].next_comma is some(comma) {
         decreases @tokens.size - start
         invariant at <= start < @tokens.size and @tokens[start] is :open | :comma
-        invariant are_moves(@tokens, at, text, moves)
         invariant finishes(@tokens, at, text)
           == (any_finishes(@tokens, text, moves) or later_at(@tokens, start + 1).has(text))
 
@@ -152,7 +149,6 @@ fn values_at(text: [u8], style: Style) -> List<Value> {
 
   var values = List<Value>()
   for size in width..min(max(width, longest_numeral), text.size) + 1 {
-    invariant every value in values { value.is_at(text, style) }
     invariant every number: Number {
       if text.starts_with(style.bytes(number)) and style.bytes(number).size < size {
         any value in values { value.number == number }

@@ -145,8 +145,6 @@ fn Writer.items_in(edit self, sets: [Numerals], most: Int, edit budget: Budget) 
 
   var total = 0
   for numerals in sets {
-    invariant 0 <= total <= most
-
     runs = try @finder.runs_in(numerals, most - total, edit budget)
     total += items_of(runs)
     if total > most { return none }

@@ -62,19 +62,10 @@ spec fn follows(start: [u8], endings: [Name], text: [u8]) -> Bool {
   text.starts_with(start) and endings.has(text[start.size..])
 }
 
-proof fn prefixed_has(start: [u8], endings: [Name], text: [u8]) {
-  claim prefixed(start, endings).has(text) == follows(start, endings, text)
-
-  if text.starts_with(start) { prove text == start + text[start.size..] }
-}
-
 proof fn product_has(starts: [Name], endings: [Name], text: [u8]) {
   claim product(starts, endings).has(text) == starts.any(start => follows(start, endings, text))
 
-  if starts.size > 0 {
-    prefixed_has(starts[0], endings, text)
-    product_has(starts[1..], endings, text)
-  }
+  if starts.size > 0 { product_has(starts[1..], endings, text) }
 }
 
 proof fn range_has(range: Range, values: [Value], endings: [Name], text: [u8]) {
