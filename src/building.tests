@@ -47,7 +47,7 @@ test "a long range with a large step has the model's names" (
   parts: Few,
   width: Few,
 ) {
-  step = ((last - first).abs() / (parts + 2)) + 1
+  step = max((last - first).abs() / (parts + 2), 1)
   expect_same_as_model("\{{first}..{last.zero_pad(width)}..{step}\}")
 }
 
