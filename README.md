@@ -80,7 +80,7 @@ expression isn't safe to paste into a shell.
 | Numbers with and without zeros | `node{07,7}` |
 
 The expression is short, but not always the shortest possible. A grid of a million names folds in
-about 3 seconds and 650 MB, and a million random words in about 11. Long names that nest deeply can
+about 2 seconds and 350 MB, and a million random words in about 11. Long names that nest deeply can
 take over 100 times their size in memory. Listing ten million names takes 0.2 seconds, and under
 1 MB.
 

@@ -94,7 +94,7 @@ fn after_digits(
   if unit == 0 { return endings }
   if built.get((values, scale)) is some(state) { return state }
 
-  states.budget.spend(40)
+  states.budget.spend(120)
   var edges = List<Edge>()
   for digit in 0..10 {
     start = digit * unit

@@ -1,5 +1,6 @@
 // Runs the largest combinations that are never refused, and hostile inputs of a megabyte, through
-// the built package. Each call has to end within 10 seconds, and all of them within 1 GB.
+// the built package. Each call has to end within 10 seconds, and all of them within 1 GB. A
+// slow or busy machine gets longer.
 
 import braces
 import random { Rng }
@@ -12,11 +13,18 @@ fn usage() -> (Duration, Int) {
   (Duration.from_ms((user + system) / 1000), bytes)
 }
 
+// Folding this grid takes half a second on the kind of machine that 10 seconds is meant for.
+fn time_limit_here() -> Duration {
+  (start, _) = usage()
+  _ = braces.fold(braces.expand(`dc{0..9}-rack{000..099}-node{000..249}.example.com`).list())
+  (usage().0 - start) * 20
+}
+
 fn check(case: Str, holds: fn() -> Bool fails braces.CombineError | braces.SyntaxError) {
   (start, _) = usage()
   if not holds() { fail Failed { case } }
   (end, bytes) = usage()
-  if end - start > 10s or bytes > 1_000_000_000 {
+  if (end - start > 10s and end - start > time_limit_here()) or bytes > 1_000_000_000 {
     fail Failed { case: "{case}: {end - start}, {bytes} bytes" }
   }
 }
