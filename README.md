@@ -104,7 +104,7 @@ Where names have up to 100 bytes, these are never refused:
 
 **The limit.** Inputs with few names are listed. Others become automata, whose size depends on their
 shape and not their count, and then a combination is too complex if any of these holds:
-- It takes over 250 million steps, which is up to about 4 seconds or 750 MB. Steps are counted, not
+- It takes over 250 million steps, which is up to about 5 seconds or 750 MB. Steps are counted, not
   timed, so the same inputs are always refused or always answered. A long range with a step can
   reach that, as in `{1..1000000000000}` less `{1..1000000000000..97}`. So can two megabytes of
   unrelated names.
@@ -161,7 +161,7 @@ times the name's, so limit both if they come from someone else.
   Large answers are checked by their counts and by looking names up (test/random_grids.stet).
 - That a small answer is `fold`'s very text.
 - That grids and the larger unions are never refused, and that the calls keep to 10 seconds and 1 GB
-  (test/large_combinations.stet). The costliest grid that was tried took 55% of the limit on steps.
+  (test/large_combinations.stet). The costliest grid that was tried took 56% of the step limit.
 - That escaped names can be put together with groups of your own.
 - That large inputs take little time (test/large.stet), even where the count is huge
   (test/counting_time.stet), and that counting and listing ten million names takes under 2 MB

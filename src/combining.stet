@@ -44,9 +44,9 @@ const longest_usual_name = 100
 const most_weight = most_listed * longest_usual_name
 
 // Looking a name up takes about a step for each of its bytes and each of the expression's.
-const most_lookup_steps = 200_000_000
+const most_lookup_steps = 120_000_000
 
-// This many of a Budget's steps take up to about 4 seconds, or 750 MB.
+// This many of a Budget's steps take up to about 5 seconds, or 750 MB.
 const most_steps = 250_000_000
 
 pub fn combine(operation: Operation, first: Str, second: Str) -> Text fails CombineError {

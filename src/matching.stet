@@ -147,7 +147,7 @@ fn values_at(text: [u8], style: Style) -> List<Value> {
   first = text.first() else return []
   :digits(width) = style else return [Value { number: first, size: 1 }]
 
-  var values = List<Value>()
+  var values = List<Value>(), written = ""
   for size in width..min(max(width, longest_numeral), text.size) + 1 {
     invariant every number: Number {
       if text.starts_with(style.bytes(number)) and style.bytes(number).size < size {
@@ -156,7 +156,9 @@ fn values_at(text: [u8], style: Style) -> List<Value> {
     }
 
     number = Number.of(text[..size].to_int() else continue) else continue
-    if style.written(number).bytes == text[..size] { values.push(Value { number, size }) }
+    written.clear()
+    style.write(number, edit written)
+    if written.bytes == text[..size] { values.push(Value { number, size }) }
   }
 
   values

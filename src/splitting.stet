@@ -24,7 +24,10 @@ pub type Splits = Map<(Cut, Size), List<Part>>
 pub fn split(edit sets: States, state: State, cut: Cut, edit known: Splits) -> List<Part> {
   max_depth deepest
 
-  if known.get((cut, state.id)) is some(parts) { return parts }
+  if known.get((cut, state.id)) is some(parts) {
+    sets.budget.spend(3 * parts.size)
+    return parts
+  }
 
   var drafts = Map<(Size, Int), Draft>()
   rest = sets.make(state.is_end, state.edges.filter(edge => not cut.passes(edge)))
@@ -32,9 +35,7 @@ pub fn split(edit sets: States, state: State, cut: Cut, edit known: Splits) -> L
 
   for edge in state.edges {
     if not cut.passes(edge) { continue }
-    later = split(edit sets, edge.to, cut, edit known)
-    sets.budget.spend(later.size)
-    for part in later {
+    for part in split(edit sets, edge.to, cut, edit known) {
       width = if cut is :after_word { 0 } else { part.heads.height + 1 }
       edit draft =
         drafts.get_or_insert((part.rest.id, width), Draft { is_end: false, rest: part.rest })

@@ -87,9 +87,12 @@ fn Graph.words_at(edit self, edit sets: States, state: State) -> List<Part> {
 fn Graph.fields_at(edit self, edit sets: States, state: State, cut: Cut) -> List<Part> {
   inside = state.edges.filter(edge => cut.passes(edge))
   outside = Set.of(state.edges.filter(edge => not cut.passes(edge)).map(edge => edge.to.id))
-  is_mixed =
-    inside.any(edge => outside.has(edge.to.id) and edge.to.edges.any(next => cut.passes(next)))
-  if inside.is_empty() or is_mixed { return [] }
+  if inside.is_empty() { return [] }
+  for edge in inside {
+    if not outside.has(edge.to.id) { continue }
+    sets.budget.spend(edge.to.edges.size)
+    if edge.to.edges.any(next => cut.passes(next)) { return [] }
+  }
 
   fields = sets.make(false, inside)
   splitting.split(edit sets, fields, cut, edit @splits)
@@ -106,7 +109,8 @@ fn by_character(edit sets: States, edges: [Edge]) -> List<Part> {
 fn Graph.folded(edit self, edit sets: States, heads: State) -> Label {
   if @labels.get(heads.id) is some(label) { return label }
 
-  sets.budget.spend(200 * heads.count + heads.escaped_size)
+  // Longer words can nest more deeply, and each level goes over their bytes again.
+  sets.budget.spend(250 * heads.count + i128(heads.escaped_size) * (4 + heads.height / 8))
   label = labels.of(braces.fold(states.names_of(heads, edit sets.budget)))
   @labels[heads.id] = label
   label

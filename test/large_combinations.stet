@@ -129,6 +129,24 @@ fn refuse_hostile_inputs() {
   )
   check("many states", () => is_refused(`{,a,b}`.repeat(30) + "a" + `{a,b}`.repeat(30), "a"))
   check("many ranges", () => is_refused(`{1..999999999999999999}`.repeat(43_000), "1"))
+  check("many ways into a wide state", () => {
+    wide =
+      group(List.filled_by(100_000, at => "{Char.of(u32(0x10000 + at)) else panic("it's valid")}"))
+    is_refused(group(List.filled_by(19_000, at => "{at}-\{\{0..9\},-,.{at}.\}")) + wide, "")
+  })
+
+  check("many ways into many words", () => {
+    var rng = random.new(3)
+    words = group(List.filled_by(40_000, at => word(edit rng, "abcdefghijklmnop", 5) + "-{at}"))
+    is_refused(group(List.filled_by(25_000, at => "{at}-\{a,.{at}.\}")) + words, "")
+  })
+
+  check("many sets of nested words", () => {
+    var rng = random.new(4)
+    heads = group(List.filled_by(3000, at => "{at}-" + word(edit rng, "abcdefghijklmnop", 5)))
+    is_refused(heads + `{bbbbb,aaaaa`.repeat(180) + `}`.repeat(180) + `.{1..999}`, "")
+  })
+
   check("many long names", () => is_refused("x".repeat(999_000) + `{1..99999}`, "x"))
   check("deeply nested names", () => is_refused(`{b,a-`.repeat(3100) + "b" + `}`.repeat(3100), ""))
 }
