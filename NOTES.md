@@ -1,9 +1,7 @@
 # Notes
 
 ## Open questions
-- **Is "an expression of up to 100,000 names" measured by `count`, or by its different names?** The
-  promises never to refuse are kept by `count`, as are those about 1,000 names. An input that repeats
-  a few names a great many times is usually answered too, but could be too complex.
+None.
 
 ## Rules that must always hold
 1. Expanding what I folded gives me exactly my names, each once, with none added or lost.
@@ -18,6 +16,8 @@
 9. No names and no expression, whoever wrote them, make a call panic or run forever.
 10. A combined expression has exactly the names that I asked for, each once, or I get a refusal.
 11. Membership says yes just when expanding would list the name.
+12. Blanks that I put around the items of an expression never change its names or their order.
+13. A refusal points at the mistake in the text as I wrote it, counting its blanks.
 
 ## Other rules
 - The plain escaped list is `a,b`, with no braces around it, and its length is in bytes.
@@ -26,6 +26,14 @@
   contain its separator can come back in more pieces than a person would write.
 - If the search proposes the wrong names, `fold` quietly returns the plain list, sorted by bytes.
 - `escape` leaves dots alone.
+- A blank after a backslash is part of the name, even at an item's start or end. So a backslash at
+  the end of a line escapes the line feed, and isn't refused.
+- A name can begin or end with blanks. `escape` and the plain escaped list put a backslash before a
+  blank that's a name's first or last byte, and before no other blank. A folded or combined
+  expression does the same for each item's first and last byte, and has no blanks for looks.
+- `{}` is only the empty name when it's the whole expression, apart from blanks around it. `{ }` and
+  `a, {}` are refused.
+- The name that `has` looks up, and those that `fold` is passed, keep all their blanks.
 - A folded list is sorted with numbers first, by value, so 9 comes before 10. An item with braces of
   its own is placed by what it's written with first, so the expanded names may not be in order.
 - A run becomes a range if it has three values in a row, or four numbers with a larger step, and the
@@ -50,5 +58,7 @@
   first is reported.
 - A combination that's too much work is refused as too complex, always for the same inputs, and
   never with part of an answer. Membership is never refused for size.
+- In the promises never to refuse, an expression's names are measured by its count, and its bytes
+  include its blanks.
 - With inputs of up to a megabyte, combining takes at most 10 seconds and 1 GB. So does membership,
   for a name of up to 250 bytes.
