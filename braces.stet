@@ -96,8 +96,8 @@ fn expands_to(expression: Str, sorted_names: [Str]) -> Bool {
   listed.map(name => name[..]) == sorted_names
 }
 
-// Returns the name with a backslash before each brace, comma and backslash, so that it can be put
-// inside an expression of your own.
+// Returns the name with a backslash before each brace, comma and backslash, and before a blank
+// that's its first or last byte, so that it can be put inside an expression of your own.
 pub fn escape(name: Str) -> Text {
   claim result == syntax.escaped_bytes(name)
   claim name.is_empty() or stands_for(result, [name.bytes])

@@ -71,6 +71,14 @@ test "only the characters that mean something are escaped" {
   expect escape("1..3 é*") == "1..3 é*"
 }
 
+test "a blank is only escaped as a name's first or last byte" {
+  blank = each(" ", "\t", "\r", "\n")
+  expect escape("a{blank}b") == "a{blank}b"
+  expect escape(blank) == "\\{blank}"
+  expect escape("{blank} a {blank}") == "\\{blank} a \\{blank}"
+  expect escape("\\{blank}") == "\\\\\\{blank}"
+}
+
 test "the check on a folded expression refuses a name that's added, lost, changed or repeated" {
   expect expands_to(`b,a{1..2}`, ["a1", "a2", "b"])
   wrong = each(`b,a{1..3}`, `a{1..2}`, `b,a{01..02}`, `b,b,a{1..2}`, "b,a1,a1", `b,a{1,2`)

@@ -135,6 +135,8 @@ pub spec fn mistake_from(text: [u8], offset: Int, groups: [Unclosed]) -> Mistake
 
 pub spec fn is_special(byte: u8) -> Bool { byte is '{' | '}' | ',' | '\\' }
 
+pub spec fn is_blank(byte: u8) -> Bool { byte is ' ' | '\t' | '\r' | '\n' }
+
 // Braces with only plain text between them have to be a range. This is their size, if the text
 // begins with them.
 pub spec fn range_size(text: [u8]) -> Int? {

@@ -14,7 +14,7 @@ pub type Form =
   | word
   // A run of digits, and its value if that's small enough for a range.
   | number(Number?)
-  // Any other character, with its backslash if it needs one.
+  // Any other character, with its backslash if it always needs one. A blank doesn't.
   | mark
   | range(Range)
   | group(List<Term>)
@@ -210,13 +210,14 @@ pub fn Pieces.written(self, piece: Piece) -> Str {
   @entries.key_at(piece)
 }
 
+// Writes a term as one item of a list.
 fn Pieces.written_term(self, term: [Piece]) -> Text {
   proved require @has(term)
   claim never panics
 
   var written = ""
   for piece in term { written.add(@written(piece)) }
-  written
+  syntax.escape_ends(written)
 }
 
 fn Pieces.written_list(self, terms: [Term]) -> Text {

@@ -5,7 +5,7 @@ part proofs/escaping, proofs/syntax
 
 import scan
 import ./meaning {
-  Group, Mistake, Name, Reading, Unclosed, bytes_of, stands_for, is_special, mistake_from,
+  Group, Mistake, Name, Reading, Unclosed, bytes_of, stands_for, is_blank, is_special, mistake_from,
   mistake_in, names_of, reading_of,
 }
 import ./range { Range }
@@ -14,15 +14,33 @@ import ./range { Range }
 // range when they're all alone between braces.
 pub const special = ascii_set(`{},\`)
 
+// These only need a backslash as an item's first or last byte.
+pub const blanks = ascii_set(" \t\r\n")
+
 // The empty expression has no names, so the empty name needs another spelling when it's alone.
 const lone_empty_name = `{}`
 
-pub spec fn escaped_bytes(name: [u8]) -> List<u8> {
+pub spec fn escaped_bytes(name: [u8]) -> List<u8> { with_ends_escaped(with_special_escaped(name)) }
+
+spec fn with_special_escaped(name: [u8]) -> List<u8> {
   name.flat_map(byte => if is_special(byte) { ['\\', byte] } else { [byte] })
 }
 
+spec fn with_ends_escaped(item: [u8]) -> List<u8> {
+  start: List<u8> = if starts_with_blank(item) { ['\\'] } else { [] }
+  last = item.size - 1
+  start + if ends_with_another_blank(item) { item[..last] + ['\\', item[last]] } else { item }
+}
+
+spec fn starts_with_blank(text: [u8]) -> Bool { text.size > 0 and is_blank(text[0]) }
+
+spec fn ends_with_another_blank(text: [u8]) -> Bool {
+  text.size > 1 and is_blank(text[text.size - 1])
+}
+
 spec fn escaped_size(name: [u8]) -> Int {
-  name.size + name.count(byte => byte is '{' | '}' | ',' | '\\')
+  ends = Int(starts_with_blank(name)) + Int(ends_with_another_blank(name))
+  name.size + name.count(byte => byte is '{' | '}' | ',' | '\\') + ends
 }
 
 pub spec fn plain_list_size(names: [Str]) -> Int {
@@ -36,10 +54,28 @@ pub fn escape(name: Str) -> Text {
   claim result == escaped_bytes(name)
   claim never panics
 
+  escape_ends(escape_special(name))
+}
+
+// Keeps the blanks at an item's ends, which have no backslash yet, as part of its names. Only the
+// outermost need one, since the others are then in the middle.
+pub fn escape_ends(take item: Text) -> Text {
+  claim result == with_ends_escaped(old item)
+  claim never panics
+
+  if item.size > 1 and blanks.has(item[item.size - 1]) { item.insert(item.size - 1, `\`) }
+  if item.size > 0 and blanks.has(item[0]) { item.insert(0, `\`) }
+  item
+}
+
+fn escape_special(name: Str) -> Text {
+  claim result == with_special_escaped(name)
+  claim never panics
+
   var escaped = List<u8>()
   escaped.reserve(name.size)
   for at, byte in name.bytes {
-    invariant escaped == escaped_bytes(name.bytes[..at])
+    invariant escaped == with_special_escaped(name.bytes[..at])
 
     if special.has(byte) { escaped.push('\\') }
     escaped.push(byte)

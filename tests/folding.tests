@@ -6,7 +6,17 @@ import ./model
 fn plain_list_size(names: [Text]) -> Int {
   if names is [""] { return 2 }
   escapes = names.sum(name => name.bytes.count(byte => byte is '{' | '}' | ',' | '\\'))
-  names.join(",").size + escapes
+  names.join(",").size + escapes + names.sum(blanks_at_ends)
+}
+
+fn blanks_at_ends(name: Text) -> Int {
+  ends = if name.size > 2 {
+    concat([name.bytes[..1], name.bytes.last_items(1)])
+  } else {
+    name.bytes
+  }
+
+  ends.count(byte => byte is ' ' | '\t' | '\r' | '\n')
 }
 
 // The model does the expanding, since `fold` has already checked itself against `expand`.
@@ -38,8 +48,7 @@ test "no names and the empty name" {
 
 test "the rules hold for any names" (names: List<Text>) { expect_rules_hold(names) }
 
-test "the rules hold for every set of some awkward names" {
-  pool = ["", "7", "07", "8", "9", "09", "10", "a7", "a,", "7..9"]
+fn expect_every_subset_holds(pool: [Str]) {
   for members in 0..1 << pool.size {
     var names = List<Text>()
     for at, name in pool {
@@ -50,6 +59,14 @@ test "the rules hold for every set of some awkward names" {
   }
 }
 
+test "the rules hold for every set of some awkward names" {
+  expect_every_subset_holds(["", "7", "07", "8", "9", "09", "10", "a7", "a,", "7..9"])
+}
+
+test "the rules hold for every set of some names with blanks" {
+  expect_every_subset_holds(["", " ", "  ", "a", "a ", " a", "a b", "a\tb", "\\\n", "\r1 "])
+}
+
 // With so few fragments, the names have plenty to share.
 table Fragment | written: Str {
   word         | "node"
@@ -57,6 +74,8 @@ table Fragment | written: Str {
   letter       | "b"
   accent       | "éé"
   dash         | "-"
+  space        | " "
+  line_feed    | "\n"
   dots         | ".."
   comma        | ","
   backslash    | `\`

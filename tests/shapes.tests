@@ -136,3 +136,16 @@ test "inside a list, braces that cost more than they save are left out" {
   expect_folds_back(`host-{a1,a2,mail}`)
   expect_folds_back(`host-{1,2,3,mail}`)
 }
+
+test "a blank in the middle of an item has no backslash" {
+  expect braces.fold(["rack 1", "rack 2", "rack 3"]) == `rack {1..3}`
+  expect_folds_back(each("New York,Paris", `{db,web} {1..3} left`))
+}
+
+test "a blank at an item's start or end has one, and names still share it" {
+  expect braces.fold([" a", "b "]) == `\ a,b\ `
+  expect_folds_back(`\ rack {1..3}\ `)
+  expect_folds_back(`rack{1..4}{,\ spare}`)
+  expect_folds_back(`{,old\ }gateway`)
+  expect_folds_back(`node{\ ,-}{1..9}`)
+}
