@@ -3,13 +3,15 @@
 
 import ./budget { Budget }
 import ./states { Amount, plenty }
+import ./syntax
 
 pub type Label = Frozen<Tree>
 
 // A list has commas outside any braces, so it needs braces before anything is put beside it.
 pub type Tree { pub readonly size: Amount, is_list: Bool, text: Text = "", parts: List<Label> = [] }
 
-// The expression is well formed. Here an empty one stands for the empty name.
+// The expression is well formed. Here an empty one stands for the empty name, and a lone blank for
+// itself, since it's not yet known whether that needs a backslash.
 pub fn of(take expression: Text) -> Label {
   Frozen.of(Tree {
     size: min(expression.size, plenty),
@@ -17,6 +19,8 @@ pub fn of(take expression: Text) -> Label {
     text: expression,
   })
 }
+
+pub fn is_lone_blank(text: Str) -> Bool { text.size == 1 and syntax.blanks.has(text[0]) }
 
 fn is_list(expression: Str) -> Bool {
   var depth = 0, is_escaped = false
@@ -55,12 +59,17 @@ type Unwritten = label(Label) | mark(Char)
 // A list's labels can nest as deeply as it's long, so this doesn't recurse.
 pub fn written(label: Label, edit budget: Budget) -> Text {
   budget.spend(label.size)
-  var text = "", stack: List<Unwritten> = [:label(label)]
+  var text = "", item_start = 0, stack: List<Unwritten> = [:label(label)]
   while stack.pop() is some(next) {
     budget.spend(1)
     match next {
-      :mark(char) => text.push_char(char)
+      :mark(char) => {
+        text.push_char(char)
+        if char != '}' { item_start = text.size }
+      }
       :label(tree) => {
+        is_item_end = stack.last() is none | some(:mark(',' | '}'))
+        if is_lone_blank(tree.text) and (text.size == item_start or is_item_end) { text.add(`\`) }
         text.add(tree.text)
         for at, part in reverse tree.parts {
           if part.is_list and not tree.is_list {

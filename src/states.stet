@@ -17,7 +17,7 @@ pub data Node {
   // These are in order, and none leads to the empty set.
   edges: List<Edge>,
   count: Amount,
-  // The bytes in all of its names, once they're escaped.
+  // The bytes in all of its names, once they're escaped, leaving out the backslashes of blanks.
   escaped_size: Amount,
   // The characters in its longest name.
   height: Amount,

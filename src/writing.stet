@@ -111,7 +111,11 @@ fn Graph.folded(edit self, edit sets: States, heads: State) -> Label {
 
   // Longer words can nest more deeply, and each level goes over their bytes again.
   sets.budget.spend(250 * heads.count + i128(heads.escaped_size) * (4 + heads.height / 8))
-  label = labels.of(braces.fold(states.names_of(heads, edit sets.budget)))
+  label = match states.names_of(heads, edit sets.budget) {
+    [name] if labels.is_lone_blank(name) => labels.of(name)
+    names => labels.of(braces.fold(names))
+  }
+
   @labels[heads.id] = label
   label
 }

@@ -54,6 +54,19 @@ test "a grid of words with a hole is a few products" {
     == `{{db,web}-{dev,prod,test},mail-{prod,test}}.{eu,us},mail-dev.eu`
 }
 
+test "a blank only has a backslash at an item's start or end" {
+  expression = each(
+    `rack {1..9} left`,
+    `{db,web} {1..9}`,
+    `\  {1..9} \ `,
+    `rack{1..9}{,\ spare}`,
+    `rack{{1..9},\ {1..9}}`,
+    `rack{1..9}{,\ }`,
+    `{1..9}{\ ,-}x`,
+  )
+  expect rewritten(expression) == expression
+}
+
 test "a run stays a range, across widths and steps" {
   expression = each(
     `n{0..999999999999999999}`,

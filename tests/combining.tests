@@ -92,3 +92,8 @@ test "names of over 1,000 characters are only combined by listing them" {
   expect difference(start + `{1..9}`, start + "9") == start + `{1..8}`
   expect difference(start + `{1..999999}`, start + "9") fails :too_complex
 }
+
+test "a large answer keeps the blanks in its names" {
+  expect difference(`rack {1..1000000} left`, "rack 1 left") == `rack {2..1000000} left`
+  expect union(`\ {1..1000000}\ `, `\ 0\ `) == `\ {0..1000000}\ `
+}

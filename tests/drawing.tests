@@ -6,6 +6,8 @@ pub table Part | written: Str {
   word         | "né"
   dash         | "-"
   escapes      | `\,\{`
+  space        | `\ `
+  blanks       | "\{\\\n,\\ ,\}"
   zero         | "0"
   one          | "1"
   letters      | `{a..d}`
