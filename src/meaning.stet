@@ -19,11 +19,30 @@ pub spec fn has_exactly(expression: [u8], names: [Str]) -> Bool {
 
 // The names of an expression that has no mistake, in the order that they're listed.
 pub spec fn names_of(expression: [u8]) -> List<Name> {
-  if expression.size == 0 { return [] }
-  if expression == `{}`.bytes { return [[]] }
+  if after_blanks(expression).size == 0 { return [] }
+  if is_lone_empty_name(expression) { return [[]] }
 
   // The whole expression is a group, without the braces.
-  reading_of(expression).after_open().endings
+  reading_of(after_blanks(expression)).after_open().endings
+}
+
+// It's `{}`, with any blanks around it.
+pub spec fn is_lone_empty_name(expression: [u8]) -> Bool {
+  text = after_blanks(expression)
+  text.size >= 2 and text[0] == '{' and text[1] == '}' and after_blanks(text[2..]).size == 0
+}
+
+// The text without the blanks that it starts with.
+pub spec fn after_blanks(text: [u8]) -> [u8] {
+  claim result.size <= text.size
+
+  if text.size > 0 and is_blank(text[0]) { after_blanks(text[1..]) } else { text }
+}
+
+// There's nothing more of the item in this text, except perhaps blanks.
+pub spec fn is_item_end(text: [u8]) -> Bool {
+  rest = after_blanks(text)
+  rest.size == 0 or rest[0] is ',' | '}'
 }
 
 // What the text from some point on stands for: every way to finish a name from there, and the
@@ -43,12 +62,13 @@ pub spec fn reading_of(text: [u8]) -> Reading {
     return reading_of(text[size..]).after_any_of(values)
   }
 
-  rest = reading_of(text[1..])
+  rest = text[1..]
   match text[0] {
-    '{' => rest.after_open()
-    ',' => rest.after_comma()
-    '}' => rest.after_close()
-    else => rest.after_text(text[..1])
+    '{' => reading_of(after_blanks(rest)).after_open()
+    ',' => reading_of(after_blanks(rest)).after_comma()
+    '}' => reading_of(rest).after_close()
+    byte if is_blank(byte) and is_item_end(rest) => reading_of(rest)
+    else => reading_of(rest).after_text(text[..1])
   }
 }
 
@@ -97,7 +117,7 @@ pub spec data Mistake { problem: Problem, offset: Int }
 
 // The first mistake that a reader going from left to right could be sure of.
 pub spec fn mistake_in(expression: [u8]) -> Mistake? {
-  if expression == `{}`.bytes { none } else { mistake_from(expression, 0, []) }
+  if is_lone_empty_name(expression) { none } else { mistake_from(expression, 0, []) }
 }
 
 pub spec data Unclosed { offset: Int, has_comma: Bool }

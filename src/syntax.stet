@@ -5,8 +5,8 @@ part proofs/escaping, proofs/syntax
 
 import scan
 import ./meaning {
-  Group, Mistake, Name, Reading, Unclosed, bytes_of, stands_for, is_blank, is_special, mistake_from,
-  mistake_in, names_of, reading_of,
+  Group, Mistake, Name, Reading, Unclosed, bytes_of, after_blanks, stands_for, is_blank,
+  is_item_end, is_lone_empty_name, is_special, mistake_from, mistake_in, names_of, reading_of,
 }
 import ./range { Range }
 
@@ -14,7 +14,7 @@ import ./range { Range }
 // range when they're all alone between braces.
 pub const special = ascii_set(`{},\`)
 
-// These only need a backslash as an item's first or last byte.
+// These are ignored at an item's start and end, so they need a backslash only there.
 pub const blanks = ascii_set(" \t\r\n")
 
 // The empty expression has no names, so the empty name needs another spelling when it's alone.
@@ -176,16 +176,19 @@ pub fn tokenize(expression: Str) -> List<Token> fails SyntaxError {
   claim never panics
   claim terminates
 
-  if expression.is_empty() { return [] }
-  if expression == lone_empty_name { return [:open, :close] }
+  trimmed = expression.trim_chars(blanks)
+  if trimmed.is_empty() { return [] }
+  if trimmed == lone_empty_name { return [:open, :close] }
 
   var input = scan.new(expression), tokens: List<Token> = [:open], groups = List<OpenGroup>()
+  input.skip_while(blanks)
   while not input.is_at_end() {
     decreases input.rest.size
     invariant input.text == expression and input.rest == expression.bytes[input.offset()..]
     invariant tokens.size > 0 and depth(tokens) == groups.size + 1
     invariant every at in 1..tokens.size { depth(tokens[..at]) > 0 }
-    invariant after_tokens(tokens, reading_of(input.rest)) == reading_of(expression).after_open()
+    invariant after_tokens(tokens, reading_of(input.rest))
+      == reading_of(after_blanks(expression)).after_open()
     invariant mistake_from(input.rest, input.offset(), unclosed(groups)) == mistake_in(expression)
 
     offset = input.offset()
@@ -197,10 +200,12 @@ pub fn tokenize(expression: Str) -> List<Token> fails SyntaxError {
       } else {
         groups.push(OpenGroup { offset })
         tokens.push(:open)
+        input.skip_while(blanks)
       }
     } else if input.eat(",") {
       if edit groups.last() is some(group) { group.has_comma = true }
       tokens.push(:comma)
+      input.skip_while(blanks)
     } else if input.eat(`}`) {
       group = groups.pop() else fail SyntaxError { problem: :unopened_brace, offset }
       if not group.has_comma {
@@ -214,8 +219,8 @@ pub fn tokenize(expression: Str) -> List<Token> fails SyntaxError {
       proof plain_run(rest[2..], input.offset() - offset - 2, offset + 2, before)
       proof texts_join(rest[1..2], rest[2..input.offset() - offset], reading_of(input.rest))
     } else {
-      tokens.push(:text(input.eat_until_one_of(special)))
-      proof plain_run(rest, input.offset() - offset, offset, before)
+      text = read_text(edit input)
+      if not text.is_empty() { tokens.push(:text(text)) }
     }
   }
 
@@ -226,6 +231,12 @@ pub fn tokenize(expression: Str) -> List<Token> fails SyntaxError {
   tokens.push(:close)
   proof reading_splits(tokens, tokens.size)
   tokens
+}
+
+// Reads up to the next special character, and leaves out any blanks that end the item.
+fn read_text(edit input: scan.Scanner) -> Text {
+  text = input.eat_until_one_of(special)
+  if input.peek_byte() is none | some(',' | '}') { text.trim_end_chars(blanks) } else { text }
 }
 
 // Reads the rest of a range whose opening brace was at `offset`. If that brace began a group

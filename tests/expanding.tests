@@ -25,7 +25,7 @@ fn names_near(name: Str) -> List<Text> {
 }
 
 test "every short expression is listed, counted or refused as the model says" {
-  symbols = [`{`, `}`, ",", `\`, "a", "..", "2"]
+  symbols = [`{`, `}`, ",", `\`, "a", "..", "2", " "]
   var expressions: List<Text> = [""]
   for _ in 0..5 {
     expressions = expressions.flat_map(start => symbols.map(symbol => start + symbol))
@@ -36,6 +36,9 @@ test "every short expression is listed, counted or refused as the model says" {
 table Leaf   | written: Str {
   word       | "né"
   dots       | ".."
+  space      | " "
+  line_end   | "\r\n\t"
+  kept_space | `\ `
   escapes    | `\{\,\\`
   rising     | `{9..10}`
   padded     | `{010..7..2}`
@@ -78,6 +81,7 @@ table Slip  | written: Str {
   comma     | ","
   backslash | `\`
   accent    | "é"
+  blanks    | " \n"
   list      | `{a,b}`
   range     | `{1..2}`
   zero_step | `{1..2..0}`
@@ -91,7 +95,25 @@ test "of several mistakes, the same one is reported as in the model" (slips: Sli
 }
 
 test "every range of some awkward parts is listed or refused as the model says" {
-  small = ["", "-", "+1", "0", "-0", "-00", "2", "03", "-2", "a", "c", "C", "é", "1.", `\1`]
+  small = [
+    "",
+    "-",
+    "+1",
+    "0",
+    "-0",
+    "-00",
+    "2",
+    "03",
+    "-2",
+    "a",
+    "c",
+    "C",
+    "é",
+    "1.",
+    " 1",
+    "1\n",
+    `\1`,
+  ]
   too_large = ["1000000000000000000", "-9223372036854775808", "99999999999999999999"]
   parts = small.list() + too_large + ["0000000000000000000001"]
   for first in parts {

@@ -5,10 +5,21 @@ import braces { Problem, SyntaxError }
 
 // Fails with the first mistake that a reader going from left to right could be sure of.
 pub fn names_in(expression: Str) -> List<Text> fails SyntaxError {
-  if expression == "" { return [] }
-  if expression == `{}` { return [""] }
+  if trimmed(expression) == "" { return [] }
+  if trimmed(expression) == `{}` { return [""] }
   check(expression)
-  split_at_commas(expression).flat_map(expand_term)
+  split_at_commas(expression).flat_map(item => expand_term(trimmed(item)))
+}
+
+// Takes the blanks off an item's ends. One that has a backslash is a character like any other.
+fn trimmed(item: Str) -> Text {
+  var kept = List<Size>(), is_escaped = false
+  for at, byte in item.bytes {
+    if is_escaped or byte is not ' ' | '\t' | '\r' | '\n' { kept.push(at) }
+    is_escaped = byte == '\\' and not is_escaped
+  }
+
+  if kept.is_empty() { "" } else { item[kept[0]..kept[kept.size - 1] + 1] }
 }
 
 fn check(expression: Str) fails SyntaxError {
@@ -43,7 +54,7 @@ fn expand_term(term: Str) -> List<Text> {
   body = term[open.at + 1..close.at]
   alternatives = split_at_commas(body)
   middles = if alternatives.size > 1 {
-    alternatives.flat_map(expand_term)
+    alternatives.flat_map(item => expand_term(trimmed(item)))
   } else {
     range_values(body)
   }

@@ -1,0 +1,78 @@
+// Blanks around the items of a list.
+
+import braces { SyntaxError, count, difference, expand, has, intersection, union }
+
+fn expect_names(expression: Str, names: [Str]) {
+  expect expand(expression).list().map(name => name[..]) == names
+  expect count(expression).to_u64() == u64(names.size)
+}
+
+test "blanks around an item are ignored, at any depth" {
+  expect_names("web1, web2 ,db", ["web1", "web2", "db"])
+  expect_names(`{ web, db }-{1..2}`, ["web-1", "web-2", "db-1", "db-2"])
+  expect_names(`n{ {1..3} , 7 }`, ["n1", "n2", "n3", "n7"])
+}
+
+test "a machine that's down is taken out of service, however the list is spaced" {
+  fleet = `rack{1..4}-node{01..16}`
+  expect difference(fleet, `rack{1..4}-node15, rack{1..4}-node16` + "\n")
+    == `rack{1..4}-node{01..14}`
+  up = difference(fleet, "rack1-node03, rack2-node07")
+  expect not has(up, "rack2-node07") and count(up).to_u64() == 62
+}
+
+test "only a comma separates items" {
+  expect_names("a,\r\n\tb", ["a", "b"])
+  expect has("a,\r\n\tb", "b")
+  expect_names("a\nb", ["a\nb"])
+}
+
+test "other kinds of space aren't blanks" {
+  for code in [u32(0), 0x0b, 0x0c, 0x85, 0xa0, 0x2003] {
+    space = "{Char.of(code) else panic("it's valid")}"
+    expect_names("{space}a{space},{space}", ["{space}a{space}", space])
+    expect braces.escape(space) == space
+  }
+}
+
+test "a blank in the middle of an item is part of the name" {
+  expect_names("New York, Paris", ["New York", "Paris"])
+  expect_names(`rack {1..2} left`, ["rack 1 left", "rack 2 left"])
+  expect_names(`{,a} {,b}`, [" ", " b", "a ", "a b"])
+}
+
+test "a blank with a backslash is part of the name" {
+  expect_names(` \  a \  , \ `, ["  a  ", " "])
+  expect_names(`a\\ , b \, `, [`a\`, "b ,"])
+  expect_names("a\\\n", ["a\n"])
+}
+
+test "a name that's looked up keeps its blanks" {
+  expect not has("a, b", " b") and has(`a,\ b`, " b")
+}
+
+test "an item of only blanks is empty" {
+  expect_names("   ", [])
+  expect_names(` {} `, [""])
+  expect_names(`log{ , .old }`, ["log", "log.old"])
+  expect_names("a, ", ["a", ""])
+}
+
+test "a refusal's offset counts the blanks" {
+  expect expand(`a,  {b`) fails SyntaxError { problem: :unclosed_brace, offset: 4 }
+  expect expand(`  a\`) fails SyntaxError { problem: :trailing_backslash, offset: 3 }
+  unopened = SyntaxError { problem: :unopened_brace, offset: 5 }
+  expect union("a", `b, c }`) fails error and error == :malformed(:second, unopened)
+}
+
+test "blanks don't make a range or a list of other braces" {
+  expression = each(`n{ 1..3 }`, `n{1..3 }`, `n{1 .. 3}`, ` { }`, ` { a }`, ` {} ,a`)
+  expect expand(expression) fails SyntaxError { problem: :not_a_list_or_range, offset: 1 }
+}
+
+test "large inputs can have blanks, and their answers have none" {
+  jobs = `job{1..1000000000000}`
+  expect difference(jobs, `job{5..10} , job11`) == `job{{1..4},{12..1000000000000}}`
+  expect intersection(" {jobs}\n", "\t{jobs} ") == jobs
+  expect union(jobs, " \n") == jobs
+}
