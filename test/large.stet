@@ -42,8 +42,21 @@ fn expand_huge_expressions() {
   check("ten million names", braces.expand(`n{0..9999}-{000..999}`).last() == "n9999-999")
 }
 
+fn read_many_blanks() {
+  gap = " \t\r\n".repeat(500_000)
+  padded = [gap, `{`, gap, "a", gap, "b", gap, ",", gap, `}`, gap].join("")
+  check("long runs of blanks", braces.expand(padded).list() == ["a{gap}b", ""])
+
+  lines = List.filled_by(100_000, at => "  node{at}").join(",\r\n") + "\n"
+  check("an item on each line", braces.union(lines, "") == `node{0..99999}`)
+
+  spaced = List.filled_by(100_000, at => " node {at} ")
+  check("names with blanks at their ends", braces.fold(spaced) == `\ node {0..99999}\ `)
+}
+
 fn main() {
   fold_a_million_names()
   fold_awkward_names()
   expand_huge_expressions()
+  read_many_blanks()
 }

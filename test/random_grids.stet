@@ -99,7 +99,7 @@ fn main() {
     var rng = random.new(u64(seed))
     first = List.filled_by(1 + rng.below(8), _ => drawn_field(edit rng))
     second = first.map(field => field.changed(edit rng))
-    separator = one_of(edit rng, ["-", ".", ":"])
+    separator = one_of(edit rng, ["-", ".", ":", " "])
     (a, b) = (first.map(field => field.written()), second.map(field => field.written()))
     listed = drawn_names(edit rng, first, separator, 1 + rng.below(30))
     samples = listed
