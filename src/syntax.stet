@@ -6,7 +6,8 @@ part proofs/escaping, proofs/syntax
 import scan
 import ./meaning {
   Group, Mistake, Name, Reading, Unclosed, bytes_of, after_blanks, stands_for, is_blank,
-  is_item_end, is_lone_empty_name, is_special, mistake_from, mistake_in, names_of, reading_of,
+  is_item_end, is_lone_empty_name, is_special, mistake_from, mistake_in, names_of, range_size,
+  reading_of,
 }
 import ./range { Range }
 
@@ -54,6 +55,7 @@ pub fn escape(name: Str) -> Text {
   claim result == escaped_bytes(name)
   claim never panics
 
+  proof escaping_keeps_ends(name)
   escape_ends(escape_special(name))
 }
 
@@ -69,6 +71,7 @@ pub fn escape_ends(take item: Text) -> Text {
 }
 
 fn escape_special(name: Str) -> Text {
+  claim result.size == name.size + name.bytes.count(byte => byte is '{' | '}' | ',' | '\\')
   claim result == with_special_escaped(name)
   claim never panics
 
@@ -177,11 +180,12 @@ pub fn tokenize(expression: Str) -> List<Token> fails SyntaxError {
   claim terminates
 
   trimmed = expression.trim_chars(blanks)
+  proof trimming_agrees(expression)
   if trimmed.is_empty() { return [] }
   if trimmed == lone_empty_name { return [:open, :close] }
 
   var input = scan.new(expression), tokens: List<Token> = [:open], groups = List<OpenGroup>()
-  input.skip_while(blanks)
+  skip_blanks(edit input)
   while not input.is_at_end() {
     decreases input.rest.size
     invariant input.text == expression and input.rest == expression.bytes[input.offset()..]
@@ -194,18 +198,28 @@ pub fn tokenize(expression: Str) -> List<Token> fails SyntaxError {
     offset = input.offset()
     spec rest = input.rest.bytes
     spec before = unclosed(groups)
+    spec earlier = tokens
     if input.eat(`{`) {
       if read_range(edit input, offset) is some(range) {
+        prove reading_of(rest) == reading_of(input.rest).after_any_of(range.values())
+        prove mistake_from(rest, offset, before) == mistake_from(input.rest, input.offset(), before)
         tokens.push(:range(range))
       } else {
         groups.push(OpenGroup { offset })
         tokens.push(:open)
-        input.skip_while(blanks)
+        prove range_size(rest) is none and input.rest == rest[1..]
+        prove mistake_from(rest, offset, before)
+          == mistake_from(input.rest, input.offset(), unclosed(groups))
+        skip_blanks(edit input)
+        prove reading_of(rest) == reading_of(input.rest).after_open()
       }
     } else if input.eat(",") {
       if edit groups.last() is some(group) { group.has_comma = true }
       tokens.push(:comma)
-      input.skip_while(blanks)
+      prove mistake_from(rest, offset, before)
+        == mistake_from(input.rest, input.offset(), unclosed(groups))
+      skip_blanks(edit input)
+      prove reading_of(rest) == reading_of(input.rest).after_comma()
     } else if input.eat(`}`) {
       group = groups.pop() else fail SyntaxError { problem: :unopened_brace, offset }
       if not group.has_comma {
@@ -213,6 +227,7 @@ pub fn tokenize(expression: Str) -> List<Token> fails SyntaxError {
       }
 
       tokens.push(:close)
+      prove reading_of(rest) == reading_of(input.rest).after_close()
     } else if input.eat(`\`) {
       _ = input.next() else fail SyntaxError { problem: :trailing_backslash, offset }
       tokens.push(:text(input.text_since(offset + 1)))
@@ -222,6 +237,8 @@ pub fn tokenize(expression: Str) -> List<Token> fails SyntaxError {
       text = read_text(edit input)
       if not text.is_empty() { tokens.push(:text(text)) }
     }
+
+    prove after_tokens(tokens, reading_of(input.rest)) == after_tokens(earlier, reading_of(rest))
   }
 
   if groups.last() is some(group) {
@@ -233,10 +250,41 @@ pub fn tokenize(expression: Str) -> List<Token> fails SyntaxError {
   tokens
 }
 
+fn skip_blanks(edit input: scan.Scanner) {
+  proved require input.rest == input.text.bytes[input.offset()..]
+  claim passes_no_mistake(old input, input) and input.rest == after_blanks(old input.rest)
+
+  spec start = input
+  input.skip_while(blanks)
+  prove every groups: List<Unclosed> {
+    mistake_from(input.rest, input.offset(), groups)
+      == mistake_from(start.rest, start.offset(), groups)
+  } by {
+    blank_run(start.rest, input.offset() - start.offset(), start.offset(), groups)
+  }
+
+  proof blank_run(start.rest, input.offset() - start.offset(), 0, [])
+}
+
 // Reads up to the next special character, and leaves out any blanks that end the item.
 fn read_text(edit input: scan.Scanner) -> Text {
-  text = input.eat_until_one_of(special)
-  if input.peek_byte() is none | some(',' | '}') { text.trim_end_chars(blanks) } else { text }
+  proved require input.rest == input.text.bytes[input.offset()..]
+  proved require input.rest.size > 0 and not is_special(input.rest[0])
+  claim passes_no_mistake(old input, input) and input.rest.size < old input.rest.size
+  claim reading_of(old input.rest) == reading_of(input.rest).after_text(result.bytes)
+
+  spec start = input
+  run = input.eat_until_one_of(special)
+  text = if input.peek_byte() is none | some(',' | '}') { run.trim_end_chars(blanks) } else { run }
+  prove every groups: List<Unclosed> {
+    mistake_from(input.rest, input.offset(), groups)
+      == mistake_from(start.rest, start.offset(), groups)
+  } by {
+    text_run(start.rest, text.size, run.size, start.offset(), groups)
+  }
+
+  proof text_run(start.rest, text.size, run.size, 0, [])
+  text
 }
 
 // Reads the rest of a range whose opening brace was at `offset`. If that brace began a group
