@@ -3,6 +3,7 @@
 
 import ./braces { count, escape, expand, fold, intersection, union }
 import ./src/meaning
+import ./src/syntax { are_blanks, is_item_edge, moved, padded }
 
 // Listing ends, after exactly as many names as were counted.
 pub fn count_is_what_is_listed(expression: Str) -> ProofOnly<Bool> {
@@ -17,6 +18,31 @@ pub fn count_is_what_is_listed(expression: Str) -> ProofOnly<Bool> {
 pub proof fn both_refuse_alike(expression: Str) {
   claim if count(expression) fails error { expand(expression) fails same and same == error }
   claim if expand(expression) fails error { count(expression) fails same and same == error }
+}
+
+// Blanks that are put in where an item starts or ends change neither the names nor their order. A
+// refusal keeps its problem, and still points at the same byte.
+pub proof fn blanks_change_nothing(expression: Str, at: Size, gap: Str, spaced: Str) {
+  require at <= expression.size, is_item_edge(expression, at), are_blanks(gap)
+  require spaced.bytes == padded(expression, at, gap)
+  claim if expand(expression) succeeds {
+    expand(spaced) succeeds and expand(spaced).remaining() == expand(expression).remaining()
+  }
+
+  claim if expand(expression) fails error {
+    expand(spaced) fails same
+      and same.problem == error.problem
+      and same.offset == moved(error.offset, at, gap.size)
+  }
+
+  syntax.padding_changes_nothing(expression, at, gap)
+}
+
+// That rule covers each end of each item, and no other place.
+pub proof fn edges_of_an_example() {
+  claim every at in 0..=13 {
+    is_item_edge(`a,b{c,{1..2}}`.bytes, at) == (at is 0 | 1 | 2 | 4 | 5 | 6 | 12 | 13)
+  }
 }
 
 pub fn escaped_name_reads_back(name: Str) -> Bool {

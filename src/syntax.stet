@@ -1,7 +1,7 @@
 // The syntax of expressions: how a name is escaped, and how an expression is read into a flat list
 // of tokens. Nothing recurses over groups, so they can nest to any depth.
 
-part proofs/escaping, proofs/syntax
+part proofs/escaping, proofs/padding, proofs/syntax
 
 import scan
 import ./meaning {
