@@ -19,6 +19,7 @@ fn main() {
 
   up = braces.difference(fleet, `rack{1..4}-node{15,16}`)  // rack{1..4}-node{01..14}
   Console.print("{braces.has(up, "rack2-node15")}")  // false
+  Console.print("{braces.has("web1, web2", "web2")}")  // true
   Console.print(braces.union(`n{1..5}`, `n{3..8}`))  // n{1..8}
   Console.print(braces.intersection(`n{1..10}`, `n{01..10}`))  // n10
 }
@@ -51,6 +52,8 @@ a range. For a whole list, `fold` is safer, and it also handles the empty name.
 | Expression | Names |
 |-|-|
 | `web,db` | web, db |
+| `{ web, db }-{1..2}` | web-1, web-2, db-1, db-2 |
+| `New York, Paris` | New York, Paris |
 | `log{,.old}` | log, log.old |
 | `{a,b{1,2}}x` | ax, b1x, b2x |
 | `n{8..10}` | n8, n9, n10 |
@@ -59,16 +62,38 @@ a range. For a whole list, `fold` is safer, and it also handles the empty name.
 | `sd{a..c}` | sda, sdb, sdc |
 | `n{{1..3},7}` | n1, n2, n3, n7 |
 | `a\,b` | the one name `a,b` |
+| `\ a` | the one name that's a space and an a |
 | `{}` | the empty name |
-| (empty) | none |
+| (empty, or only blanks) | none |
 
 Groups nest to any depth. A range's numbers can be negative, and have up to 18 digits. As in bash, a
 range inside a list needs its own braces, so `{1..3,7}` is the two names `1..3` and `7`, and a name
 that's spelled twice is counted and listed twice.
 
 Unlike bash, a comma outside braces separates names, and stray braces such as `{a}` or `a{b` are
-refused instead of being kept as text. Only braces, commas and backslashes are escaped, so an
-expression isn't safe to paste into a shell.
+refused instead of being kept as text. Only braces, commas, backslashes and some blanks are escaped,
+so an expression isn't safe to paste into a shell.
+
+### Blanks
+Spaces, tabs, carriage returns and line feeds are ignored at the start and end of each item, at any
+depth. So a file can have an item on each line:
+
+```
+rack{1..4}-node{01..16},
+login{1, 2},
+{
+  db,
+  web
+}.example.com
+```
+
+Only a comma separates items. A blank in the middle of one is part of the name, as in `rack {1..3}`,
+and so is a line feed with no comma beside it. An item of only blanks is empty, so a comma after the
+last line adds the empty name. A range has no blanks inside its braces, and `{ 1..3 }` is refused.
+A refusal's offset counts the blanks.
+
+To keep a blank as an item's first or last byte, put a backslash before it. `escape`, `fold` and
+combining do that for you, as in `rack{1..4}{,\ spare}`.
 
 ## What folding finds
 | Names | Expression |
@@ -131,6 +156,8 @@ times the name's, so limit both if they come from someone else.
 - `expand` lists the names that src/meaning.stet defines, in its order. An expression is refused
   just when that file finds a mistake in it, with that problem and offset, and before any name is
   listed.
+- Putting blanks where an item starts or ends changes neither the names that `expand` lists nor
+  their order. A refusal keeps its problem, and its offset still points at the same byte.
 - `has` says yes just when `expand` would list the name, and refuses what `expand` does, with the
   same error.
 - Combining refuses a malformed input with `expand`'s error and which input it's in, the first if
@@ -162,6 +189,7 @@ times the name's, so limit both if they come from someone else.
 - That a small answer is `fold`'s very text.
 - That grids and the larger unions are never refused, and that the calls keep to 10 seconds and 1 GB
   (test/large_combinations.stet). The costliest grid that was tried took 56% of the step limit.
+- That folded and combined expressions have no backslash before a blank in the middle of an item.
 - That escaped names can be put together with groups of your own.
 - That large inputs take little time (test/large.stet), even where the count is huge
   (test/counting_time.stet), and that counting and listing ten million names takes under 2 MB

@@ -27,6 +27,12 @@ test "only a comma separates items" {
   expect_names("a\nb", ["a\nb"])
 }
 
+test "a file can have an item on each line" {
+  lines = [`login{1, 2},`, `{`, "  db,", "  web", `}.example.com`, ""]
+  names: [Str] = ["login1", "login2", "db.example.com", "web.example.com"]
+  expect_names(lines.join(each("\n", "\r\n")), names)
+}
+
 test "other kinds of space aren't blanks" {
   for code in [u32(0), 0x0b, 0x0c, 0x85, 0xa0, 0x2003] {
     space = "{Char.of(code) else panic("it's valid")}"
