@@ -58,7 +58,6 @@ pub fn folded_names_read_back(names: [Str]) -> ProofOnly<Bool> {
 
   listed = expand(fold(names)).list()
   spec spelled = listed.map(name => name.bytes)
-  prove spelled == meaning.names_of(fold(names))
   spec none_is_lost_or_repeated = every name in names { spelled.count_of(name.bytes) == 1 }
   spec none_is_added = every name in spelled { names.map(each => each.bytes).has(name) }
   proof_only(none_is_lost_or_repeated and none_is_added)

@@ -254,16 +254,7 @@ fn skip_blanks(edit input: scan.Scanner) {
   proved require input.rest == input.text.bytes[input.offset()..]
   claim passes_no_mistake(old input, input) and input.rest == after_blanks(old input.rest)
 
-  spec start = input
   input.skip_while(blanks)
-  prove every groups: List<Unclosed> {
-    mistake_from(input.rest, input.offset(), groups)
-      == mistake_from(start.rest, start.offset(), groups)
-  } by {
-    blank_run(start.rest, input.offset() - start.offset(), start.offset(), groups)
-  }
-
-  proof blank_run(start.rest, input.offset() - start.offset(), 0, [])
 }
 
 // Reads up to the next special character, and leaves out any blanks that end the item.
@@ -283,7 +274,6 @@ fn read_text(edit input: scan.Scanner) -> Text {
     text_run(start.rest, text.size, run.size, start.offset(), groups)
   }
 
-  proof text_run(start.rest, text.size, run.size, 0, [])
   text
 }
 

@@ -28,12 +28,6 @@ proof fn escaping_keeps_ends(name: [u8]) {
   spec escaped = with_special_escaped(name)
   claim starts_with_blank(escaped) == starts_with_blank(name)
   claim ends_with_another_blank(escaped) == ends_with_another_blank(name)
-
-  if name.size > 0 {
-    last = name.size - 1
-    prove escaped == with_special_escaped(name[..1]) + with_special_escaped(name[1..])
-    prove escaped == with_special_escaped(name[..last]) + with_special_escaped(name[last..])
-  }
 }
 
 // The middle of a name is read as plain text, unless it ends in a blank that ends the item.
@@ -76,9 +70,6 @@ proof fn escaping_splits(name: [u8], from: Int, to: Int) {
     == all_escaped(name[..from]) + with_special_escaped(name[from..to]) + all_escaped(name[to..])
 
   escaping_keeps_ends(name)
-  prove name == name[..from] + name[from..to] + name[to..]
-  prove with_special_escaped(name)
-    == name[..from] + with_special_escaped(name[from..to]) + name[to..]
 }
 
 proof fn escaped_start(name: [u8]) {
@@ -107,7 +98,6 @@ pub proof fn escaped_reads_back(name: [u8], rest: [u8], offset: Int, groups: [Un
   end_reads_back(first, b + (c + rest), offset, groups)
   texts_join(middle, last, reading_of(rest))
   texts_join(first, middle + last, reading_of(rest))
-  prove name == first + (middle + last)
 }
 
 proof fn commas_read_back(names: [Str], offset: Int) {
@@ -134,7 +124,6 @@ proof fn list_reads_back(names: [Str]) {
 
   (first, rest) = (escaped_bytes(names[0]), each_after_a_comma(names[1..]))
   if names[0].size > 0 { escaped_start(names[0]) }
-  prove after_blanks(first + rest) == first + rest
   escaped_reads_back(names[0], rest, 0, [])
   commas_read_back(names[1..], first.size)
   prove bytes_of(names) == [names[0].bytes] + bytes_of(names[1..])

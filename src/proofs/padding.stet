@@ -67,7 +67,6 @@ proof fn padding_at_start(text: [u8], gap: [u8], offset: Int, groups: [Unclosed]
   claim if is_item_end(text) { reading_of(longer) == reading_of(text) }
   claim mistake_from(longer, offset, groups) == mistake_from(text, offset + gap.size, groups)
 
-  prove longer[gap.size..] == text
   blank_run(longer, gap.size, offset, groups)
 }
 
@@ -80,15 +79,6 @@ proof fn padding_later(text: [u8], at: Int, gap: [u8]) {
   claim size <= at and is_item_edge(text[size..], at - size)
   claim longer[..size] == text[..size] and longer[size..] == padded(text[size..], at - size, gap)
   claim range_size(longer) == range_size(text)
-
-  if text[0] == '{' {
-    if text[1..].find_where(is_special) is some(found) {
-      prove longer[1..].find_where(is_special) == moved(found, at - 1, gap.size)
-      prove longer[1 + moved(found, at - 1, gap.size)] == text[1 + found]
-    } else {
-      prove longer[1..].find_where(is_special) is none
-    }
-  }
 }
 
 proof fn padding_keeps_end(text: [u8], at: Int, gap: [u8]) {
@@ -98,7 +88,6 @@ proof fn padding_keeps_end(text: [u8], at: Int, gap: [u8]) {
   if at == 0 {
     padding_at_start(text, gap, 0, [])
   } else {
-    prove padded(text, at, gap)[1..] == padded(text[1..], at - 1, gap)
     padding_keeps_end(text[1..], at - 1, gap)
   }
 }
@@ -118,7 +107,6 @@ proof fn padding_keeps_reading(text: [u8], at: Int, gap: [u8]) {
     padding_later(text, at, gap)
     padding_keeps_end(text[size..], at - size, gap)
     padding_keeps_reading(text[size..], at - size, gap)
-    prove reading_of(longer) == reading_of(text)
   }
 }
 
@@ -131,7 +119,6 @@ proof fn padding_keeps_empty_name(text: [u8], at: Int, gap: [u8]) {
     padding_at_start(text, gap, 0, [])
   } else {
     size = first_size(text)
-    padding_later(text, at, gap)
     padding_keeps_end(text[size..], at - size, gap)
     padding_keeps_empty_name(text[size..], at - size, gap)
   }
