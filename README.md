@@ -157,16 +157,20 @@ times the name's, so limit both if they come from someone else.
   just when that file finds a mistake in it, with that problem and offset, and before any name is
   listed.
 - Putting blanks where an item starts or ends changes neither the names that `expand` lists nor
-  their order. A refusal keeps its problem, and its offset still points at the same byte.
+  their order. A refusal keeps its problem, and its offset still points at the same byte. This
+  leaves out a blank that a backslash escapes: `a\` is refused, but with a line feed after it, it's
+  a name.
 - `has` says yes just when `expand` would list the name, and refuses what `expand` does, with the
   same error.
-- Combining refuses a malformed input with `expand`'s error and which input it's in, the first if
-  it's both. Only well-formed inputs are too complex.
+- Combining always refuses a malformed input as malformed, and never as too complex. It gives
+  `expand`'s error, and says which input has it. If both are malformed, it reports the first.
 - If a union or an intersection is answered, swapping its inputs gives the same text.
-- Where names have up to 100 bytes, these are answered with exactly the right names, each once: an
-  intersection or a difference of two counts of up to 100,000, a union of counts that add up to
-  100,000 at most, and the combinations above of 1,000 names with 1,000 bytes. Other combinations'
-  names are only tested.
+- Small combinations are always answered, with exactly the right names, each once. For any others,
+  the names are only tested. Small means that names have up to 100 bytes, and it's one of these:
+  - A union whose inputs' counts add up to 100,000 at most.
+  - An intersection or a difference whose inputs each have a count of up to 100,000.
+  - An intersection or a difference of an input whose count is up to 1,000, and any expression of up
+    to 1,000 bytes. In a difference, the one with few names comes first.
 - Every call, and each step of `expand`'s iterator, always ends and never panics.
 
 **Where the proofs stop:**
@@ -183,12 +187,15 @@ times the name's, so limit both if they come from someone else.
   and offset of each refusal, and ranges of 18 digits.
 - That `fold` is compact: the search's proposals are right, are accepted, and have the grids, runs
   and shared text.
-- That other combinations have the right names, each once, and are readable and no longer than the
-  plain list. The automata and their writer are compared with the plain expander on small sets.
-  Large answers are checked by their counts and by looking names up (test/random_grids.stet).
-- That a small answer is `fold`'s very text.
+- That combinations which aren't small have the right names, each once. Unlike `fold`'s search,
+  their work isn't checked on every call. The automata and their writer are compared with the plain
+  expander on small sets. Large answers are checked by their counts and by looking names up
+  (test/random_grids.stet).
+- That an answer of up to 100,000 names is the text that `fold` gives, and that a larger one is
+  readable and no longer than the plain list.
 - That grids and the larger unions are never refused, and that the calls keep to 10 seconds and 1 GB
-  (test/large_combinations.stet). The costliest grid that was tried took 56% of the step limit.
+  (test/large_combinations.stet). Neither always holds: a grid whose words contain its separator can
+  be refused, and one combination took 12 seconds and 1.3 GB. REVIEWS.md has the inputs.
 - That folded and combined expressions have no backslash before a blank in the middle of an item.
 - That escaped names can be put together with groups of your own.
 - That large inputs take little time (test/large.stet), even where the count is huge
