@@ -70,3 +70,58 @@ Also:
   `,db,web{1,2}`, so a caller would send a command to a machine with no name.
 - `job{1..1000000000000}` less 60,000 scattered job numbers (950 KB) is too complex. No promise
   covers it, but README.md's example of that limit is two megabytes.
+
+## 2027-01-07, a second review, at 2d48d45
+Again no wrong name, wrong count or panic was found. This one looked mostly at how compact and
+readable the answers are. It didn't repeat the random check of large answers' names, and the bugs
+above are still open.
+
+**Tried,** through a caller built with `stet build`:
+- 40,000 folds of odd names, with blanks, escapes, NULs, emoji and numbers of 18 and 19 digits. None
+  fell back to the plain list. Folds of 7 to 20 MB of long names took 6 seconds at most.
+- 7,500 grids, each folded alone and with one extra name.
+- 1,156 ranges against bash. Each that was accepted has bash's names, in its order.
+- Holes in MAC and IPv6 addresses, UUIDs, timestamps, stepped ranges and fields of 20,000 words.
+- Answers of up to 4 MB combined again, and one fleet less 4,000 machines, twelve times over.
+- Names of 990 characters and more inside `tasks.map`, for the stack. A JavaScript host wasn't tried.
+
+### Bugs
+**4. A grid whose punctuation isn't ASCII is refused, or answered in megabytes.** Unlike in bug 1,
+no word contains the separator.
+```python
+import random; r = random.Random(1)
+F = [["%06x" % v for v in r.sample(range(16**6), 100)] for _ in range(8)]
+G = "·".join("{" + ",".join(f) + "}" for f in F)  # 5,622 bytes, with names of 62
+N = ["·".join(r.choice(f) for f in F) for _ in range(1000)]
+```
+- Right: `difference(G, ",".join(N))` is answered. G is eight fields of 100 words with punctuation
+  between them, and README.md says that such a grid less 1,000 listed names is never refused. It
+  doesn't limit punctuation to ASCII. `difference(G, N[0])` is "a few products", as NOTES.md says,
+  and `union(G, "")` is about as long as G.
+- Seen: the first is `:too_complex`, the second takes 5.1 MB, and the third 5.3 MB. An en dash or
+  the Japanese `・` does the same. With `-`, all are answered, the last two in 10.8 KB and 5.6 KB.
+
+**5. `fold` doesn't find a complete grid whose punctuation isn't ASCII.**
+- Input: the 48 names of `{web,webapp,worker,work}·{prod,preprod,dev,qa}·{east,west,north}`.
+- Right: one product of the three fields, by rule 5 of NOTES.md. With `-`, it's
+  `{web,webapp,work{,er}}-{dev,{,pre}prod,qa}-{east,north,west}`.
+- Seen: `{{web,webapp,work{,er}}{·dev,·qa},{{web,webapp,work{,er}}·pre,webapp·,web·,work{er·,·}}prod}{·east,·north,·west}`.
+  An en dash does the same. Three fields of ten hexadecimal ids took 1,856 characters, against 214
+  with `-`.
+
+**6. One extra name can break up a grid whose words have digits (minor).**
+- Input: `fold` of the 72 names of `{web,db,s3}.{a100,t4,cpu}.{1..8}`, and web.cpu.9.
+- Right: `{db,s3,web}.{a100,cpu,t4}.{1..8},web.cpu.9`, since NOTES.md says that a grid with one extra
+  name is found. It is for `{web,db,api}.{gpu,tpu,cpu}.{1..8}` with the same extra name.
+- Seen: `{{db,s3,web}.{a100,t4},{db,s3}.cpu}.{1..8},web.cpu.{1..9}`, which is 57 bytes and not 42.
+
+**7. Taking one name out of a grid of up to 100,000 takes far longer than README.md says (minor).**
+- Input: `"{0..9}-" * 5 + "1-" * 45` less `"0-" * 5 + "1-" * 45`.
+- Right: "a few milliseconds", which README.md gives for "a grid of any count".
+- Seen: 1.2 seconds and 220 MB. `dc{0..9}-rack{00..99}-node{00..99}.example.com` less one name takes
+  0.2 seconds, but under 0.01 with `node{000..100}`. The sentence may be what needs to change.
+
+### For the owner to decide
+- A lone range with a large step can be too complex even to unite with the empty expression, as
+  `{0..1125899906842624..1073741824}` is. That's each GiB of a PiB, or about a million names.
+  README.md warns of long ranges with steps, but its example has a trillion names.
