@@ -149,3 +149,18 @@ test "a blank at an item's start or end has one, and names still share it" {
   expect_folds_back(`{,old\ }gateway`)
   expect_folds_back(`node{\ ,-}{1..9}`)
 }
+
+test "punctuation outside ASCII separates a grid's fields" {
+  mark = each("·", "–", "—", "・", "、", "：", "\u{ff0f}")
+  grid = [`{web,webapp,worker,work}`, `{prod,preprod,dev,qa}`, `{east,west,north}`]
+  product = [`{web,webapp,work{,er}}`, `{dev,{,pre}prod,qa}`, `{east,north,west}`]
+  expect refolded(grid.join(mark)) == product.join(mark)
+}
+
+test "letters outside ASCII stay in their words" {
+  expect refolded(`{東京,大阪,名古屋}・{本番,検証,開発}・{1..8}`)
+    == `{名古屋,大阪,東京}・{本番,検証,開発}・{1..8}`
+  expect refolded(`{zürich,münchen,köln}-{büro,lager}-{1..8}`)
+    == `{köln,münchen,zürich}-{büro,lager}-{1..8}`
+  expect_folds_back("cafe,cafè,café")
+}
