@@ -1,0 +1,81 @@
+// Draws grids of any words, with any punctuation between their fields.
+
+import braces { fold }
+import unicode
+import ./model
+
+// Words contain these two, and the others mean something in an expression.
+const not_separators = `_‿{},\`
+
+fn all_separators() -> List<Text> {
+  bounds = unicode.category_ranges("P") else panic("P is Unicode's punctuation")
+  var marks = List<Text>()
+  for at in 0..bounds.size by 2 {
+    for code in bounds[at]..=bounds[at + 1] {
+      marks.push("{Char.of(u32(code)) else panic("it's a character")}")
+    }
+  }
+
+  marks.filter(mark => not not_separators.contains(mark))
+}
+
+const separators = all_separators()
+
+table Syllable | written: Str {
+  web          | "web"
+  work         | "work"
+  letter       | "s"
+  umlaut       | "ü"
+  accent       | "e\u{301}"
+  kanji        | "東"
+  one          | "1"
+  two          | "2"
+  padded       | "03"
+  underscore   | "_"
+  undertie     | "‿"
+}
+
+type Word = List<Syllable> where 1 <= it.size <= 3
+type Field = List<Word> where 2 <= it.size <= 5
+type Grid = List<Field> where 2 <= it.size <= 4
+
+fn spelled(word: Word) -> Text { word.map(syllable => syllable.written).join("") }
+
+fn names_of(grid: Grid, separator: Str) -> List<Text> {
+  model.names_in(grid.map(field => "\{{field.map(spelled).join(",")}\}").join(separator))
+}
+
+fn has_choices(field: Field) -> Bool { Set.of(field.map(spelled)).size > 1 }
+
+fn outside_braces(expression: Str) -> Text {
+  var outside = "", depth = 0
+  for char in expression.chars {
+    match char {
+      '{' => depth += 1
+      '}' => depth -= 1
+      else => if depth == 0 { outside.push_char(char) }
+    }
+  }
+
+  outside
+}
+
+test "a complete grid is one product, whatever is between its fields" (grid: Grid, pick: u16) {
+  if not grid.all(has_choices) { return }
+
+  separator = separators[pick % separators.size]
+  outside = outside_braces(fold(names_of(grid, separator)))
+  expect not outside.has(',') and outside.count(separator) == grid.size - 1
+}
+
+test "all of Unicode's punctuation separates fields" {
+  for separator in separators {
+    product = [`{db,work{,er}}`, `{dev,{,pre}prod}`, `{1..3}`].join(separator)
+    expect fold(model.names_in(product)) == product
+  }
+}
+
+test "a letter or an accent never does" {
+  letter = each("ü", "é", "e\u{301}", "東", "ー", "々", "ß", "я")
+  expect fold(["a{letter}", "b{letter}", "d{letter}"]) == "a{letter},b{letter},d{letter}"
+}
