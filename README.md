@@ -103,6 +103,11 @@ combining do that for you, as in `rack{1..4}{,\ spare}`.
 | A grid with an extra name | `rack{{1..4}-node{01..16},2-node17}` |
 | A grid inside a number | `room{1..12}{01..16}` |
 | Numbers with and without zeros | `node{07,7}` |
+| A grid in another script | `{名古屋,大阪,東京}・{本番,検証,開発}・{1..8}` |
+
+**Punctuation** separates fields. In ASCII, that's everything but letters and digits. Outside ASCII,
+it's what Unicode classes as punctuation (general category P), such as `·`, `–`, `—`, `・`, `、`, `：`
+and `／`. Every other character outside ASCII is part of a word, as ü, é, 東 and symbols such as → are.
 
 The expression is short, but not always the shortest possible. A grid of a million names folds in
 about 2 seconds and 350 MB, and a million random words in about 11. Long names that nest deeply can

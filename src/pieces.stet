@@ -1,6 +1,8 @@
 // The parts that a folded expression is built from. Each is stored once, under its written form, so
 // two pieces are the same text exactly when their ids are equal.
 
+import unicode
+import ./letters { is_letter }
 import ./range { Number, Range, max_digits }
 import ./syntax
 
@@ -10,7 +12,7 @@ pub type Piece = Size
 pub type Term = List<Piece>
 
 pub type Form =
-  // A run of letters. Everything outside ASCII counts as a letter.
+  // A run of letters.
   | word
   // A run of digits, and its value if that's small enough for a range.
   | number(Number?)
@@ -51,8 +53,6 @@ pub fn Pieces.new() -> Pieces { Pieces { entries: Map() } }
 
 const digits = ascii_set("0123456789")
 
-fn is_word_byte(byte: u8) -> Bool { byte.is_letter() or byte >= 128 }
-
 // Cuts a name into its words, numbers and marks.
 pub fn Pieces.term_of(edit self, name: Str) -> Term {
   claim @count() >= (old self).count() and @has(result)
@@ -79,11 +79,12 @@ fn field_size(name: Str) -> Size {
   require not name.is_empty()
   claim result > 0 and name.bytes.is_boundary(result)
 
-  first = name[0]
-  if first.is_digit() { return name.skip(0, digits) }
-  if not is_word_byte(first) { return 1 }
-  name.bytes.find_where(byte => not is_word_byte(byte)) else name.size
+  if name[0].is_digit() { return name.skip(0, digits) }
+  word = leading_word(name)
+  if word.is_empty() { name.first_chars(1).size } else { word.size }
 }
+
+fn leading_word(text: Str) -> Str { unicode.split_prefix_where(text, is_letter).0 }
 
 // Returns the piece for one word, number or mark.
 pub fn Pieces.field(edit self, written: Str) -> Piece {
@@ -94,10 +95,10 @@ pub fn Pieces.field(edit self, written: Str) -> Piece {
   if @entries.position(written) is some(piece) { return piece }
   form: Form = if written[0].is_digit() {
     :number(if written.size <= max_digits { number_value(written) } else { none })
-  } else if is_word_byte(written[0]) {
-    :word
-  } else {
+  } else if leading_word(written).is_empty() {
     :mark
+  } else {
+    :word
   }
 
   @add(written, Entry { form, first: @entries.size })

@@ -7,6 +7,7 @@ fn fields(name: Str) -> Text {
 test "a name is cut into words, numbers and marks" {
   expect fields("rack12--node007.eu") == "rack 12 - - node 007 . eu"
   expect fields(`café{1,\`) == `café \{ 1 \, \\`
+  expect fields("東京・köln––2") == "東京 ・ köln – – 2"
   expect fields("") == ""
 }
 
