@@ -122,6 +122,31 @@ fn combine_grids() {
   check_holes("wide ranges", List<Text>.filled(5, "\{0..{largest}\}").join("."), holes)
 }
 
+fn distinct_words(edit rng: Rng, alphabet: Str, size: Size) -> List<Text> {
+  var words = Set<Text>()
+  while words.size < 100 { _ = words.add(word(edit rng, alphabet, size)) }
+  words.keys()
+}
+
+fn combine_grids_of_ids() {
+  var rng = random.new(5)
+  fields = List.filled_by(8, _ => distinct_words(edit rng, "0123456789abcdef", 6))
+  for mark in ["·", "–", "・"] {
+    grid = fields.map(group).join(mark)
+    holes = List.filled_by(1000, _ => fields.map(ids => ids[rng.below(100)]).join(mark))
+    check("ids joined by {mark}, less 1,000", () => {
+      rest = braces.difference(grid, holes.join(","))
+      has_count(rest, 9_999_999_999_999_000) and braces.intersection(rest, holes.join(",")) == ""
+    })
+
+    check("ids joined by {mark}, less one", () => braces.difference(grid, holes[0]).size < 20_000)
+    check("ids joined by {mark}, alone", () => {
+      same = braces.union(grid, "")
+      same.size < 12_000 and has_count(same, 10_000_000_000_000_000)
+    })
+  }
+}
+
 fn refuse_hostile_inputs() {
   check(
     "large steps",
@@ -156,5 +181,6 @@ fn main() {
   combine_listed_inputs()
   fold_up_to_the_limit()
   combine_grids()
+  combine_grids_of_ids()
   refuse_hostile_inputs()
 }
