@@ -1,6 +1,6 @@
 // Draws grids of any words, with any punctuation between their fields.
 
-import braces { fold }
+import braces { difference, fold, union }
 import unicode
 import ./model
 
@@ -41,8 +41,8 @@ type Grid = List<Field> where 2 <= it.size <= 4
 
 fn spelled(word: Word) -> Text { word.map(syllable => syllable.written).join("") }
 
-fn names_of(grid: Grid, separator: Str) -> List<Text> {
-  model.names_in(grid.map(field => "\{{field.map(spelled).join(",")}\}").join(separator))
+fn written(fields: [Field], separator: Str) -> Text {
+  fields.map(field => "\{{field.map(spelled).join(",")}\}").join(separator)
 }
 
 fn has_choices(field: Field) -> Bool { Set.of(field.map(spelled)).size > 1 }
@@ -64,8 +64,25 @@ test "a complete grid is one product, whatever is between its fields" (grid: Gri
   if not grid.all(has_choices) { return }
 
   separator = separators[pick % separators.size]
-  outside = outside_braces(fold(names_of(grid, separator)))
+  outside = outside_braces(fold(model.names_in(written(grid, separator))))
   expect not outside.has(',') and outside.count(separator) == grid.size - 1
+}
+
+test "a grid that's too large to fold is one product too, and with a hole it's a few" (
+  grid: Grid,
+  pick: u16,
+) {
+  if not grid.all(has_choices) { return }
+
+  separator = separators[pick % separators.size]
+  fields = List.filled_by(7, at => grid[at % grid.size])
+  large = written(fields, separator) + separator + `{1..100000}`
+  whole = union(large, "")
+  expect not outside_braces(whole).has(',') and whole.size <= 2 * large.size
+
+  // There's a product for each field, and none is much longer than the grid.
+  hole = fields.map(field => spelled(field[0])).join(separator) + separator + "7"
+  expect difference(large, hole).size <= 8 * large.size
 }
 
 test "all of Unicode's punctuation separates fields" {
