@@ -1,14 +1,15 @@
 // Splits a set of names into products, each of some heads and what can follow them all.
 
+import ./letters { is_letter }
 import ./states { Edge, State, States, deepest }
 
 // Where each name's head ends. The last case is for names that all have one length.
 pub type Cut = after_word | after_number | before_last(Size)
 
-// Says whether the edge is part of the head. Everything outside ASCII counts as a letter.
+// Says whether the edge is part of the head.
 pub fn Cut.passes(self, edge: Edge) -> Bool {
   match self {
-    :after_word => edge.char is 'a'..='z' | 'A'..='Z' or Int(edge.char) >= 128
+    :after_word => is_letter(edge.char)
     :after_number => edge.char.is_digit()
     :before_last(size) => edge.to.height >= size
   }
