@@ -11,6 +11,7 @@ import big
 import ./src/combining { are_small, are_well_formed, is_answer, is_fair_refusal }
 import ./src/counting
 import ./src/folding
+import ./src/letters { Letters }
 import ./src/listing
 import ./src/matching { Matcher }
 import ./src/meaning { bytes_of, has_exactly, mistake_in, names_of, stands_for }
@@ -41,7 +42,7 @@ pub fn fold(names: [Str]) -> Text {
   set = sorted_set(names)
   prove every name in names { bytes_of(set).count_of(name.bytes) == 1 }
 
-  fold_set(set)
+  fold_set(set, :usual)
 }
 
 pub proof fn order_and_repeats_are_ignored(a: [Str], b: [Str]) {
@@ -52,12 +53,12 @@ pub proof fn order_and_repeats_are_ignored(a: [Str], b: [Str]) {
   same_members_sorted(sorted_set(a), sorted_set(b), (x, y) => x < y)
 }
 
-fn fold_set(names: [Str]) -> Text {
+internal fn fold_set(names: [Str], letters: Letters) -> Text {
   claim has_exactly(result, names)
   claim result.size <= syntax.plain_list_size(names)
 
   if names.size <= 1 { return syntax.plain_list(names) }
-  accept_or_list(folding.compact_expression(names), names)
+  accept_or_list(folding.compact_expression(names, letters), names)
 }
 
 // The search isn't proved to be right, and a wrong expression could send a command to the wrong

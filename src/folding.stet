@@ -4,18 +4,19 @@
 // the families are joined by the text that they share.
 
 import ./grids
+import ./letters { Letters }
 import ./pieces { Piece, Pieces, Term }
 import ./sharing
 import ./strays
 import ./syntax
 
 // The names are distinct, and there's at least one.
-pub fn compact_expression(names: [Str]) -> Text {
+pub fn compact_expression(names: [Str], letters: Letters = :usual) -> Text {
   proved require not names.is_empty()
   claim never panics except ["deep recursion"]
   claim terminates
 
-  var pieces = Pieces()
+  var pieces = Pieces(letters)
   rows = rows_of(edit pieces, names)
   split = strays.split_off(pieces, rows)
   var folded = fold_rows(edit pieces, rows)

@@ -2,11 +2,16 @@
 
 import unicode
 
-// Outside ASCII, everything but punctuation counts as a letter. That keeps an accent with its
-// letter, and the parts of an emoji together.
-pub fn is_letter(char: Char) -> Bool {
-  if Int(char) < 128 { return char is 'a'..='z' | 'A'..='Z' }
+// Outside ASCII, the `usual` letters are everything but punctuation. That keeps an accent with its
+// letter, and the parts of an emoji together. The `wide` ones include that punctuation too.
+pub type Letters = usual | wide
 
-  unicode.category(char) is not :connector_punctuation | :dash_punctuation | :open_punctuation
+pub fn Letters.has(self, char: Char) -> Bool {
+  if Int(char) < 128 { return char is 'a'..='z' | 'A'..='Z' }
+  self is :wide or not is_punctuation(char)
+}
+
+fn is_punctuation(char: Char) -> Bool {
+  unicode.category(char) is :connector_punctuation | :dash_punctuation | :open_punctuation
     | :close_punctuation | :initial_punctuation | :final_punctuation | :other_punctuation
 }

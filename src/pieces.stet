@@ -2,7 +2,7 @@
 // two pieces are the same text exactly when their ids are equal.
 
 import unicode
-import ./letters { is_letter }
+import ./letters { Letters }
 import ./range { Number, Range, max_digits }
 import ./syntax
 
@@ -25,7 +25,7 @@ pub type Form =
 // if it spells no text at all.
 type Entry { form: Form, first: Piece }
 
-pub type Pieces { entries: Map<Text, Entry> }
+pub type Pieces { letters: Letters, entries: Map<Text, Entry> }
   claim every entry in @entries.entry_list() {
     entry.key.size > 0 and entry.value.first < @entries.size
   }
@@ -49,7 +49,7 @@ spec fn all_below(terms: [Term], count: Int) -> Bool {
   }
 }
 
-pub fn Pieces.new() -> Pieces { Pieces { entries: Map() } }
+pub fn Pieces.new(letters: Letters = :usual) -> Pieces { Pieces { letters, entries: Map() } }
 
 const digits = ascii_set("0123456789")
 
@@ -64,7 +64,7 @@ pub fn Pieces.term_of(edit self, name: Str) -> Term {
   while not rest.is_empty() {
     decreases rest.size
 
-    size = field_size(rest)
+    size = @field_size(rest)
     field = rest[..size]
     term.push(
       if syntax.special.has(field[0]) { @field(syntax.escape(field)) } else { @field(field) }
@@ -75,16 +75,20 @@ pub fn Pieces.term_of(edit self, name: Str) -> Term {
   term
 }
 
-fn field_size(name: Str) -> Size {
+fn Pieces.field_size(self, name: Str) -> Size {
   require not name.is_empty()
   claim result > 0 and name.bytes.is_boundary(result)
 
   if name[0].is_digit() { return name.skip(0, digits) }
-  word = leading_word(name)
+  word = @leading_word(name)
   if word.is_empty() { name.first_chars(1).size } else { word.size }
 }
 
-fn leading_word(text: Str) -> Str { unicode.split_prefix_where(text, is_letter).0 }
+fn Pieces.leading_word(self, text: Str) -> Str {
+  from text
+
+  unicode.split_prefix_where(text, char => @letters.has(char)).0
+}
 
 // Returns the piece for one word, number or mark.
 pub fn Pieces.field(edit self, written: Str) -> Piece {
@@ -95,7 +99,7 @@ pub fn Pieces.field(edit self, written: Str) -> Piece {
   if @entries.position(written) is some(piece) { return piece }
   form: Form = if written[0].is_digit() {
     :number(if written.size <= max_digits { number_value(written) } else { none })
-  } else if leading_word(written).is_empty() {
+  } else if @leading_word(written).is_empty() {
     :mark
   } else {
     :word

@@ -1,15 +1,18 @@
 // Splits a set of names into products, each of some heads and what can follow them all.
 
-import ./letters { is_letter }
+import ./letters { Letters }
 import ./states { Edge, State, States, deepest }
 
+// More words than this in one field, as in `{a..z}{a..z}{a..z}`, are taken a letter at a time.
+pub const most_words = 2000
+
 // Where each name's head ends. The last case is for names that all have one length.
-pub type Cut = after_word | after_number | before_last(Size)
+pub type Cut = after_word(Letters) | after_number | before_last(Size)
 
 // Says whether the edge is part of the head.
 pub fn Cut.passes(self, edge: Edge) -> Bool {
   match self {
-    :after_word => is_letter(edge.char)
+    :after_word(letters) => letters.has(edge.char)
     :after_number => edge.char.is_digit()
     :before_last(size) => edge.to.height >= size
   }
@@ -21,7 +24,7 @@ pub data Part { heads: State, rest: State }
 pub type Splits = Map<(Cut, Size), List<Part>>
 
 // No two parts have a head in common. Numbers of different widths are in different parts, since
-// what a digit is worth depends on the width.
+// what a digit is worth depends on the width. Once there are too many words, the rest are left out.
 pub fn split(edit sets: States, state: State, cut: Cut, edit known: Splits) -> List<Part> {
   max_depth deepest
 
@@ -37,7 +40,8 @@ pub fn split(edit sets: States, state: State, cut: Cut, edit known: Splits) -> L
   for edge in state.edges {
     if not cut.passes(edge) { continue }
     for part in split(edit sets, edge.to, cut, edit known) {
-      width = if cut is :after_word { 0 } else { part.heads.height + 1 }
+      if cut is :after_word(_) and drafts.size > most_words { break }
+      width = if cut is :after_word(_) { 0 } else { part.heads.height + 1 }
       edit draft =
         drafts.get_or_insert((part.rest.id, width), Draft { is_end: false, rest: part.rest })
       draft.edges.push(Edge { char: edge.char, to: part.heads })

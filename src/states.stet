@@ -58,6 +58,22 @@ pub fn States.make(edit self, is_end: Bool, take edges: List<Edge>) -> State {
   state
 }
 
+pub type Checkpoint { budget: Budget, states: Size }
+
+pub fn States.checkpoint(self) -> Checkpoint { Checkpoint { budget: @budget, states: @known.size } }
+
+// Frees the states that were made since then, which mustn't be used again, and refunds the steps.
+pub fn States.rewind(edit self, checkpoint: Checkpoint) {
+  @budget = checkpoint.budget
+  @known.retain((_, state) => state.id < checkpoint.states)
+  @combined.clear()
+}
+
+// Says whether any of the states has an edge with such a character.
+pub fn States.has_char(self, is_wanted: fn(Char) -> Bool) -> Bool {
+  @known.any((_, state) => state.edges.any(edge => is_wanted(edge.char)))
+}
+
 pub fn States.no_names(edit self) -> State { @make(false, []) }
 
 pub fn States.empty_name(edit self) -> State { @make(true, []) }

@@ -5,18 +5,26 @@
 
 import ../braces
 import ./labels { Label }
+import ./letters { Letters }
 import ./numbers
 import ./routes { Stop, Ways }
-import ./splitting { Cut, Part, Splits }
+import ./splitting { Cut, Part, Splits, most_words }
 import ./states { Edge, State, States, deepest }
 import ./syntax
 
-// More words than this in one field, as in `{a..z}{a..z}{a..z}`, are taken a letter at a time.
-const most_words = 2000
-
 // The state has at least two names.
 pub fn expression_for(edit sets: States, state: State) -> Text {
-  var graph = Graph { seen: Set.of([sets.empty_name().id]) }
+  checkpoint = sets.checkpoint()
+  text_for(edit sets, state, :usual) catch error {
+    // Where words contain their own separator, it can be less work not to stop at it.
+    if not sets.has_char(char => Letters.wide.has(char) != Letters.usual.has(char)) { fail error }
+    sets.rewind(checkpoint)
+    text_for(edit sets, state, :wide)
+  }
+}
+
+fn text_for(edit sets: States, state: State, letters: Letters) -> Text {
+  var graph = Graph { letters, seen: Set.of([sets.empty_name().id]) }
   start = graph.ways_from(edit sets, state)
   ways = routes.shortened(start, take graph.stops, edit sets.budget)
   text = ways.map((_, label) => labels.written(label, edit sets.budget)).join(",")
@@ -26,6 +34,7 @@ pub fn expression_for(edit sets: States, state: State) -> Text {
 
 // Its stops have the ids of states, and its end is the empty name.
 type Graph {
+  letters: Letters,
   seen: Set<Size>,
   stops: List<Stop> = [],
   splits: Splits = Map(),
@@ -61,7 +70,7 @@ fn Graph.steps_from(edit self, edit sets: States, state: State) -> List<(Label, 
   words = @words_at(edit sets, state)
   others = state.edges.filter(
     edge => (numerals.is_empty() or not Cut.after_number.passes(edge))
-      and (words.is_empty() or not Cut.after_word.passes(edge))
+      and (words.is_empty() or not @letters.has(edge.char))
   )
 
   var steps = List<(Label, State)>()
@@ -78,7 +87,7 @@ fn Graph.steps_from(edit self, edit sets: States, state: State) -> List<(Label, 
 
 // Returns no parts if there are too many words.
 fn Graph.words_at(edit self, edit sets: States, state: State) -> List<Part> {
-  parts = @fields_at(edit sets, state, :after_word)
+  parts = @fields_at(edit sets, state, :after_word(@letters))
   if parts.sum(part => i128(part.heads.count)) > most_words { [] } else { parts }
 }
 
@@ -113,7 +122,7 @@ fn Graph.folded(edit self, edit sets: States, heads: State) -> Label {
   sets.budget.spend(250 * heads.count + i128(heads.escaped_size) * (4 + heads.height / 8))
   label = match states.names_of(heads, edit sets.budget) {
     [name] if labels.is_lone_blank(name) => labels.of(name)
-    names => labels.of(braces.fold(names))
+    names => labels.of(braces.fold_set(names, @letters))
   }
 
   @labels[heads.id] = label

@@ -33,6 +33,19 @@ test "a state is written with each name once, and no longer than their list" (a:
   expect_rules_hold(a.written(), b.written())
 }
 
+test "so it is with wide letters, after a first try has been undone" (drawn: Drawn) {
+  var sets = States(Budget(1_000_000_000))
+  state = building.state_of(edit sets, syntax.tokenize(drawn.written()))
+  if state.count < 2 { return }
+
+  (checkpoint, steps) = (sets.checkpoint(), sets.budget.steps)
+  _ = text_for(edit sets, state, :usual)
+  sets.rewind(checkpoint)
+  expect sets.budget.steps == steps
+  expect model.names_in(text_for(edit sets, state, :wide)).sorted()
+    == Set.of(model.names_in(drawn.written())).keys().sorted()
+}
+
 test "the plain list is used where braces would cost more than they save" {
   expect rewritten(`{-,.}{\,,\\}`) == `{-,.}{\,,\\}`
   expect rewritten(`-{,.}`) == "-,-."

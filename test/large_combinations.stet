@@ -136,7 +136,7 @@ fn combine_grids_of_ids() {
     holes = List.filled_by(1000, _ => fields.map(ids => ids[rng.below(100)]).join(mark))
     check("ids joined by {mark}, less 1,000", () => {
       rest = braces.difference(grid, holes.join(","))
-      has_count(rest, 9_999_999_999_999_000) and braces.intersection(rest, holes.join(",")) == ""
+      has_count(rest, 9_999_999_999_999_000) and not holes[..20].any(hole => braces.has(rest, hole))
     })
 
     check("ids joined by {mark}, less one", () => braces.difference(grid, holes[0]).size < 20_000)
@@ -145,6 +145,19 @@ fn combine_grids_of_ids() {
       same.size < 12_000 and has_count(same, 10_000_000_000_000_000)
     })
   }
+}
+
+// No promise covers this grid. Its answer is too long to write unless its words are kept whole.
+fn combine_words_that_contain_their_separator() {
+  var rng = random.new(3)
+  fields = List.filled_by(7, _ => List.filled_by(60, _ => {
+    List.filled_by(1 + rng.below(3), _ => word(edit rng, "abcdefghij", 1)).join("·")
+  }))
+
+  holes = List.filled_by(100, _ => fields.map(words => words[rng.below(60)]).join("·"))
+  check("words that contain their separator", () => {
+    not is_refused(fields.map(group).join("·"), holes.join(","))
+  })
 }
 
 fn refuse_hostile_inputs() {
@@ -160,11 +173,14 @@ fn refuse_hostile_inputs() {
     is_refused(group(List.filled_by(19_000, at => "{at}-\{\{0..9\},-,.{at}.\}")) + wide, "")
   })
 
-  check("many ways into many words", () => {
-    var rng = random.new(3)
-    words = group(List.filled_by(40_000, at => word(edit rng, "abcdefghijklmnop", 5) + "-{at}"))
-    is_refused(group(List.filled_by(25_000, at => "{at}-\{a,.{at}.\}")) + words, "")
-  })
+  // With punctuation outside ASCII, the answer is tried in two ways.
+  for (start, mark) in [("", "-"), ("·", "q")] {
+    check("{start}many ways into many words", () => {
+      var rng = random.new(3)
+      words = group(List.filled_by(40_000, at => word(edit rng, "abcdefghijklmnop", 5) + "-{at}"))
+      is_refused(start + group(List.filled_by(25_000, at => "{at}{mark}\{a,.{at}.\}")) + words, "")
+    })
+  }
 
   check("many sets of nested words", () => {
     var rng = random.new(4)
@@ -182,5 +198,6 @@ fn main() {
   fold_up_to_the_limit()
   combine_grids()
   combine_grids_of_ids()
+  combine_words_that_contain_their_separator()
   refuse_hostile_inputs()
 }

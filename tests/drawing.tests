@@ -5,6 +5,7 @@ pub table Part | written: Str {
   letter       | "a"
   word         | "né"
   dash         | "-"
+  middle_dot   | "·"
   escapes      | `\,\{`
   space        | `\ `
   blanks       | "\{\\\n,\\ ,\}"
