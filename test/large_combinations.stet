@@ -1,33 +1,9 @@
 // Runs the largest combinations that are never refused, and hostile inputs of a megabyte, through
-// the built package. Each call has to end within 10 seconds, and all of them within 1 GB. A
-// slow or busy machine gets longer.
+// the built package.
 
 import braces
 import random { Rng }
-import unix { Process }
-
-data Failed { case: Text }
-
-fn usage() -> (Duration, Int) {
-  :ok(user, system, bytes) = Process.resource_usage() else panic("a process can see its own usage")
-  (Duration.from_ms((user + system) / 1000), bytes)
-}
-
-// Folding this grid takes half a second on the kind of machine that 10 seconds is meant for.
-fn time_limit_here() -> Duration {
-  (start, _) = usage()
-  _ = braces.fold(braces.expand(`dc{0..9}-rack{000..099}-node{000..249}.example.com`).list())
-  (usage().0 - start) * 20
-}
-
-fn check(case: Str, holds: fn() -> Bool fails braces.CombineError | braces.SyntaxError) {
-  (start, _) = usage()
-  if not holds() { fail Failed { case } }
-  (end, bytes) = usage()
-  if (end - start > 10s and end - start > time_limit_here()) or bytes > 1_000_000_000 {
-    fail Failed { case: "{case}: {end - start}, {bytes} bytes" }
-  }
-}
+import ./limits { check }
 
 fn has_count(expression: Str, expected: u64) -> Bool {
   braces.count(expression).to_u64() == expected
