@@ -46,4 +46,30 @@ fn combine_scattered_numbers() {
   })
 }
 
-fn main() { combine_scattered_numbers() }
+// What varies is numbers, words, both, marks, or the letters of one long word.
+fn combine_other_shapes() {
+  var rng = random.new(2)
+  kinds: List<(Text, List<Text>)> = [
+    ("0a", ["1a", "2a", "0b", "1b"]),
+    ("0-", ["1-", "2-", "0.", "a-"]),
+    ("0-", ["1-"]),
+    ("a-", ["b-", "c-", "d-"]),
+    ("-", [".", ":", "_"]),
+    ("a", ["b", "c", "d"]),
+  ]
+
+  for (usual, others) in kinds {
+    (groups, choices) = [(2, 12), (2, 158), (3, 4), (5, 2)][rng.below(4)]
+    shape = Shape { usual, others, changes: 2 + rng.below(2), groups, choices }
+    heavy = shape.expression(edit rng)
+    check("{shape}", () => {
+      names = Set.of(braces.expand(heavy).list()).size
+      braces.count(braces.union(heavy, "")).to_u64() == u64(names)
+    })
+  }
+}
+
+fn main() {
+  combine_other_shapes()
+  combine_scattered_numbers()
+}
