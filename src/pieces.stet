@@ -1,5 +1,5 @@
 // The parts that a folded expression is built from. Each is stored once, under its written form, so
-// two pieces are the same text exactly when their ids are equal.
+// that two pieces can be compared by their ids.
 
 import unicode
 import ./letters { Letters }
@@ -22,8 +22,15 @@ pub type Form =
   | group(List<Term>)
 
 // `first` is the word, number or mark that the piece's first name begins with, or the piece itself
-// if it spells no text at all.
-type Entry { form: Form, first: Piece }
+// if it spells no text at all. `size` is its bytes when it's written in full.
+type Entry { form: Form, first: Piece, size: Size }
+
+// Inside the text that another is stored under, a longer group than this is only its id, as `{#7}`.
+// A copy of its text at each depth would multiply the memory by the depth.
+const longest_copied = 100
+
+// No Text can be longer.
+const longest_text = 1 << 56
 
 pub type Pieces { letters: Letters, entries: Map<Text, Entry> }
   claim every entry in @entries.entry_list() {
@@ -105,7 +112,7 @@ pub fn Pieces.field(edit self, written: Str) -> Piece {
     :word
   }
 
-  @add(written, Entry { form, first: @entries.size })
+  @add(written, Entry { form, first: @entries.size, size: written.size })
 }
 
 // Returns the piece that's written this way, which gets this entry if it's new.
@@ -124,7 +131,8 @@ pub fn Pieces.range(edit self, range: Range) -> Piece {
   claim never panics
 
   first = @field(range.style.written(range.first))
-  @add(range.written(), Entry { form: :range(range), first })
+  written = range.written()
+  @add(written, Entry { form: :range(range), first, size: written.size })
 }
 
 // Returns one term for the names of all the alternatives, which have no names in common.
@@ -142,10 +150,10 @@ pub fn Pieces.group(edit self, take alternatives: List<Term>) -> Term {
   }
 
   @sort(edit listed)
-  written = `{` + @written_list(listed) + `}`
+  (written, size) = @outline(listed)
   leader = listed.find_where(term => not term.is_empty())
   first = if leader is some(at) { @entries.value_at(listed[at][0]).first } else { @entries.size }
-  [@add(written, Entry { form: :group(listed), first })]
+  [@add(written, Entry { form: :group(listed), first, size })]
 }
 
 // Inside a list, two kinds of term are longer than what they stand for: `a{1,2}`, which shares one
@@ -188,19 +196,38 @@ fn Pieces.comes_before(self, a: [Piece], b: [Piece]) -> Bool {
   // `sort` is only given known pieces, so this never applies. But without it, the proof has to
   // follow that fact through std's sort, which takes minutes.
   if max(a[same], b[same]) >= @entries.size { return false }
-  @rank(a[same]) < @rank(b[same])
+  (left, right) = (@rank(a[same]), @rank(b[same]))
+  if left != right { left < right } else { @is_written_before(a[same], b[same]) }
+}
+
+// Only writes about as much of the two as it takes to tell them apart.
+fn Pieces.is_written_before(self, a: Piece, b: Piece) -> Bool {
+  proved require a < @count() and b < @count()
+  claim never panics
+  claim terminates
+
+  if not @is_long_group(a) and not @is_long_group(b) { return @written(a) < @written(b) }
+  var enough: Size = 16
+  loop {
+    decreases longest_text - enough
+    invariant enough > 0
+
+    (left, right) = (@written_list([[a]], enough), @written_list([[b]], enough))
+    if left.common_prefix(right).size < enough or enough == longest_text { return left < right }
+    enough = min(2 * enough, longest_text)
+  }
 }
 
 // A number may be too long for an Int, so it's ranked by its digits, without the leading zeros.
-fn Pieces.rank(self, piece: Piece) -> (Int, Str, Str, Str) {
+fn Pieces.rank(self, piece: Piece) -> (Int, Str, Str) {
   proved require piece < @count()
   claim never panics
 
   first = @entries.value_at(piece).first
   field = @written(first)
-  if @form(first) is not :number(_) { return (Int.max_value(), field, "", @written(piece)) }
+  if @form(first) is not :number(_) { return (Int.max_value(), field, "") }
   significant = field[field.skip(0, "0")..]
-  (significant.size, significant, field, @written(piece))
+  (significant.size, significant, field)
 }
 
 pub fn Pieces.form(self, piece: Piece) -> read Form {
@@ -209,27 +236,84 @@ pub fn Pieces.form(self, piece: Piece) -> read Form {
   @entries.value_at(piece).form
 }
 
+// For a group, this leaves out the text of any long ones inside it.
 pub fn Pieces.written(self, piece: Piece) -> Str {
   proved require piece < @count()
 
   @entries.key_at(piece)
 }
 
-// Writes a term as one item of a list.
-fn Pieces.written_term(self, term: [Piece]) -> Text {
-  proved require @has(term)
-  claim never panics
+fn Pieces.is_long_group(self, piece: Piece) -> Bool {
+  proved require piece < @count()
 
-  var written = ""
-  for piece in term { written.add(@written(piece)) }
-  syntax.escape_ends(written)
+  @entries.value_at(piece).size > longest_copied and @form(piece) is :group(_)
 }
 
-fn Pieces.written_list(self, terms: [Term]) -> Text {
+// Returns the text that a group of these terms is stored under, and its size when written in full.
+fn Pieces.outline(self, terms: [Term]) -> (Text, Size) {
   proved require @has_all(terms)
+  claim not result.0.is_empty()
   claim never panics
 
-  terms.map(term => @written_term(term)).join(",")
+  var items = List<Text>(), size: Size = 1
+  for term in terms {
+    var item = ""
+    for piece in term {
+      if @is_long_group(piece) { item.add("\{#{piece}\}") } else { item.add(@written(piece)) }
+    }
+
+    unescaped_size = item.size
+    item = syntax.escape_ends(item)
+    size = Size(min(size + @size(term) + (item.size - unescaped_size) + 1, longest_text))
+    items.push(item)
+  }
+
+  (`{` + items.join(",") + `}`, size)
+}
+
+// A list that's being written: what's left of one item, and the items after it.
+type Unwritten { rest: [Piece], items: [Term] }
+
+fn Unwritten.new(items: [Term]) -> Unwritten {
+  proved require not items.is_empty()
+
+  Unwritten { rest: items[0], items: items[1..] }
+}
+
+// Writes the terms in full, with commas between them. It stops once it has `enough` bytes.
+fn Pieces.written_list(self, terms: [Term], enough: Size) -> Text {
+  proved require not terms.is_empty() and @has_all(terms)
+  claim never panics
+  claim terminates
+
+  var text = "", item_start = 0, list = Unwritten(terms), outer = List<Unwritten>()
+  while text.size < enough {
+    decreases enough - text.size
+    invariant @has(list.rest) and @has_all(list.items)
+    invariant every each in outer { @has(each.rest) and @has_all(each.items) }
+
+    if list.rest is [piece, ..] {
+      list.rest = list.rest[1..]
+      if @is_long_group(piece) and @form(piece) is :group(inner) {
+        text.push('{')
+        item_start = text.size
+        outer.push(replace(edit list, Unwritten(inner)))
+      } else {
+        is_at_end = text.size == item_start or list.rest.is_empty()
+        if is_at_end and syntax.blanks.has(@written(piece)[0]) { text.add(`\`) }
+        text.add(@written(piece))
+      }
+    } else if not list.items.is_empty() {
+      text.push(',')
+      item_start = text.size
+      list = Unwritten(list.items)
+    } else {
+      list = outer.pop() else break
+      text.push('}')
+    }
+  }
+
+  text
 }
 
 // Returns the size of the written term, in a type that no term can overflow.
@@ -238,7 +322,7 @@ pub fn Pieces.size(self, term: [Piece]) -> i128 {
   claim 0 <= result <= term.size << 56
   claim never panics
 
-  term.sum(piece => i128(@written(piece).size))
+  term.sum(piece => i128(@entries.value_at(piece).size))
 }
 
 // Returns the size of the terms with a comma after each.
@@ -261,5 +345,5 @@ pub fn Pieces.expression(self, term: [Piece]) -> Text {
   proved require @has(term)
   claim never panics
 
-  if @lone_group(term) is some(terms) { @written_list(terms) } else { @written_term(term) }
+  @written_list(@lone_group(term) else [copy term], longest_text)
 }

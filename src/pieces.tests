@@ -23,3 +23,40 @@ test "a group lists its numbers by value, and then its other fields" {
   group = pieces.group(terms)
   expect pieces.expression(group) == ",09,9,10,a9,a10,b"
 }
+
+// Each level is a group of its names and the level before, which has some text on either side.
+data Level { names: List<Blanks>, before: Blanks, after: Blanks }
+type Blanks = List<Bool> where it.size <= 3
+
+fn spelled(blanks: Blanks) -> Text {
+  blanks.map(is_blank => if is_blank { " " } else { "word".repeat(5) }).join("")
+}
+
+// Copies each group's text into the next.
+fn plainly_written(pieces: Pieces, term: [Piece]) -> Text {
+  parts = term.map(piece => match pieces.form(piece) {
+    :group(terms) => `{` + terms.map(inner => plainly_written(pieces, inner)).join(",") + `}`
+    else => copy pieces.written(piece)
+  })
+
+  syntax.escape_ends(parts.join(""))
+}
+
+test "groups of any length have their full text and size, and are ordered by it" (
+  levels: List<Level>,
+) {
+  var pieces = Pieces(), inner = Term(), groups = List<Piece>()
+  for level in levels {
+    around = pieces.term_of(spelled(level.before)) + inner + pieces.term_of(spelled(level.after))
+    inner = pieces.group(level.names.map(name => pieces.term_of(spelled(name))) + [around])
+    if pieces.lone_group(inner) is none { continue }
+
+    text = plainly_written(pieces, inner)
+    expect `{` + pieces.expression(inner) + `}` == text and pieces.size(inner) == text.size
+    for other in groups {
+      expect pieces.is_written_before(inner[0], other) == (text < plainly_written(pieces, [other]))
+    }
+
+    groups.push(inner[0])
+  }
+}
