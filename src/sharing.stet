@@ -9,6 +9,16 @@ import ./runs
 // long chain like a, a-a, a-a-a takes, and nobody could read such an expression anyway.
 const deepest = 64
 
+// What's left of a term once its shared pieces are set aside. It's borrowed, since copying or
+// shifting a long term at each depth would multiply the work by it.
+type Rest = [Piece]
+
+fn borrowed(terms: [Term]) -> List<Rest> { terms.map(term => term[..]) }
+
+spec fn are_known(pieces: Pieces, rests: [Rest]) -> Bool {
+  every rest in rests { pieces.has(rest) }
+}
+
 // Returns one term for the names of all these terms, which have no names in common.
 pub fn join(edit pieces: Pieces, terms: [Term]) -> Term {
   proved require not terms.is_empty() and pieces.has_all(terms)
@@ -17,26 +27,28 @@ pub fn join(edit pieces: Pieces, terms: [Term]) -> Term {
   claim terminates
 
   // Sharing at one end can spoil it at the other, so each end gets a turn at going first.
-  from_front = join_from(edit pieces, terms, :front, 0)
-  from_back = join_from(edit pieces, terms, :back, 0)
+  from_front = join_from(edit pieces, borrowed(terms), :front, 0)
+  from_back = join_from(edit pieces, borrowed(terms), :back, 0)
   if pieces.size(from_back) < pieces.size(from_front) { from_back } else { from_front }
 }
 
-fn join_from(edit pieces: Pieces, take terms: List<Term>, first: End, depth: Int) -> Term {
+fn join_from(edit pieces: Pieces, rests: [Rest], first: End, depth: Int) -> Term {
   require 0 <= depth <= deepest
   decreases 3 * (deepest - depth) + 2
-  proved require not terms.is_empty() and pieces.has_all(terms)
+  proved require not rests.is_empty() and are_known(pieces, rests)
   claim pieces.count() >= (old pieces).count() and pieces.has(result)
   claim never panics except ["deep recursion"]
   claim terminates
 
-  var has_opened = false
-  while terms.size > 1 and depth < deepest {
+  if depth == deepest { return pieces.group(rests.map(rest => copy rest)) }
+
+  var terms = share(edit pieces, rests, first, depth), has_opened = false
+  while terms.size > 1 {
     decreases (if has_opened { 0 } else { 1 }, terms.size)
     invariant pieces.count() >= (old pieces).count() and pieces.has_all(terms) and terms.size > 0
 
     count = terms.size
-    for end in [first, first.opposite()] { terms = share(edit pieces, terms, end, depth) }
+    for end in [first, first.opposite()] { terms = share(edit pieces, borrowed(terms), end, depth) }
 
     terms = runs.gather(edit pieces, terms)
     if terms.size < count { continue }
@@ -51,12 +63,12 @@ fn join_from(edit pieces: Pieces, take terms: List<Term>, first: End, depth: Int
 
     // Cutting a word or a number makes it harder to read, so it comes last.
     if cutting.cut_ranges(edit pieces, edit terms) {
-      terms = share(edit pieces, terms, :back, depth)
+      terms = share(edit pieces, borrowed(terms), :back, depth)
     }
 
     for end in [first, first.opposite()] {
       if cutting.cut_stems(edit pieces, edit terms, end) {
-        terms = share(edit pieces, terms, end, depth)
+        terms = share(edit pieces, borrowed(terms), end, depth)
       }
     }
 
@@ -80,19 +92,19 @@ fn with_groups_opened(pieces: Pieces, terms: [Term]) -> List<Term> {
 }
 
 // Merges the terms that have the same piece at this end.
-fn share(edit pieces: Pieces, take terms: List<Term>, end: End, depth: Int) -> List<Term> {
+fn share(edit pieces: Pieces, terms: [Rest], end: End, depth: Int) -> List<Term> {
   require 0 <= depth < deepest
   decreases 3 * (deepest - depth) + 1
-  proved require not terms.is_empty() and pieces.has_all(terms)
+  proved require not terms.is_empty() and are_known(pieces, terms)
   claim pieces.count() >= (old pieces).count() and pieces.has_all(result)
   claim not result.is_empty()
   claim never panics except ["deep recursion"]
   claim terminates
 
-  var clusters = Map<Piece?, List<Term>>()
-  for at, term in take terms {
+  var clusters = Map<Piece?, List<Rest>>()
+  for at, term in terms {
     invariant at == 0 or clusters.size > 0
-    invariant every _, cluster in clusters { cluster.size > 0 and pieces.has_all(cluster) }
+    invariant every _, cluster in clusters { cluster.size > 0 and are_known(pieces, cluster) }
 
     clusters.get_or_insert(end.piece_of(term), []).push(term)
   }
@@ -109,30 +121,26 @@ fn share(edit pieces: Pieces, take terms: List<Term>, end: End, depth: Int) -> L
   merged
 }
 
-// The terms are trimmed in place, since a copy at each depth would multiply the memory by it.
-fn merge(edit pieces: Pieces, take cluster: List<Term>, end: End, depth: Int) -> Term {
+fn merge(edit pieces: Pieces, take cluster: List<Rest>, end: End, depth: Int) -> Term {
   require 0 <= depth < deepest
   decreases 3 * (deepest - depth)
-  proved require not cluster.is_empty() and pieces.has_all(cluster)
+  proved require not cluster.is_empty() and are_known(pieces, cluster)
   claim pieces.count() >= (old pieces).count() and pieces.has(result)
   claim never panics except ["deep recursion"]
   claim terminates
 
-  if cluster.size == 1 { return cluster.remove(0) }
+  if cluster.size == 1 { return cluster[0] }
 
   common = common_pieces(cluster, end)
   for edit term in cluster {
-    match end {
-      :front => term.remove_range(0, common.size)
-      :back => term.truncate(term.size - common.size)
-    }
+    term = if end is :front { term[common.size..] } else { term[..term.size - common.size] }
   }
 
   rest = join_from(edit pieces, cluster, end, depth + 1)
   if end is :front { common + rest } else { rest + common }
 }
 
-fn common_pieces(cluster: [Term], end: End) -> Term {
+fn common_pieces(cluster: [Rest], end: End) -> Term {
   proved require not cluster.is_empty()
   claim every term in cluster { result.size <= term.size }
   claim every piece in result { cluster[0].has(piece) }
