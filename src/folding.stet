@@ -10,7 +10,7 @@ import ./sharing
 import ./strays
 import ./syntax
 
-// The names are distinct, and there's at least one.
+// The names are sorted and distinct, and there's at least one.
 pub fn compact_expression(names: [Str], letters: Letters = :usual) -> Text {
   proved require not names.is_empty()
   claim never panics except ["deep recursion"]

@@ -1,6 +1,7 @@
 // Picks out the few names that stick out from the rest. Left in, one such as rack2-node17 would
 // take all of rack 2 out of `rack{1..4}-node{01..16}` with it.
 
+import ./columns
 import ./pieces { Piece, Pieces, Term }
 
 pub data Split { regulars: List<Term>, strays: List<Term> }
@@ -58,12 +59,12 @@ fn rarities_of(pieces: Pieces, rows: [Term]) -> List<F64> {
   }
 
   largest = layouts.map((_, members) => members.size).max() else panic("there are rows")
-  for layout, members in layouts {
+  for _, members in layouts {
     for at in members { rarities[at] = F64(largest) / F64(members.size) }
     if members.size == 1 { continue }
 
-    for column, slot in layout {
-      if slot is not :fixed(_) { note_rare_values(rows, members, column, edit rarities) }
+    for column in columns.varying(members.map(at => rows[at][..])) {
+      note_rare_values(members, column.values, edit rarities)
     }
   }
 
@@ -75,22 +76,22 @@ spec fn have_size(rows: [Term], members: [Size], size: Int) -> Bool {
   members.size > 0 and every at in members { at < rows.size and rows[at].size == size }
 }
 
-// Makes each member at least as rare as its value in this column is.
-fn note_rare_values(rows: [Term], members: [Size], column: Size, edit rarities: [F64]) {
-  proved require rarities.size == rows.size and not members.is_empty()
-  proved require every at in members { at < rows.size and column < rows[at].size }
+// Makes each member at least as rare as its value in a column is.
+fn note_rare_values(members: [Size], values: [Piece], edit rarities: [F64]) {
+  proved require not members.is_empty() and values.size == members.size
+  proved require every at in members { at < rarities.size }
   claim never panics
 
   var counts = Map<Piece, Int>()
-  for position, at in members {
-    invariant every done in members[..position] { counts.has(rows[done][column]) }
+  for position, value in values {
+    invariant every done in values[..position] { counts.has(done) }
 
-    counts.increment(rows[at][column])
+    counts.increment(value)
   }
 
   commonest = counts.values().max() else panic("a layout has rows")
-  for at in members {
-    rarities[at] = max(rarities[at], F64(commonest) / F64(counts[rows[at][column]]))
+  for position, at in members {
+    rarities[at] = max(rarities[at], F64(commonest) / F64(counts[values[position]]))
   }
 }
 

@@ -11,11 +11,11 @@ fn usage() -> (Duration, Int) {
   (Duration.from_ms((user + system) / 1000), bytes)
 }
 
-// Folding this grid takes half a second on the kind of machine that 10 seconds is meant for.
+// Folding this grid takes a fifth of a second on the kind of machine that 10 seconds is meant for.
 fn time_limit_here() -> Duration {
   (start, _) = usage()
   _ = braces.fold(braces.expand(`dc{0..9}-rack{000..099}-node{000..249}.example.com`).list())
-  (usage().0 - start) * 20
+  (usage().0 - start) * 50
 }
 
 pub fn check(case: Str, holds: fn() -> Bool fails braces.CombineError | braces.SyntaxError) {
