@@ -48,7 +48,9 @@ fn join_from(edit pieces: Pieces, rests: [Rest], first: End, depth: Int) -> Term
     invariant pieces.count() >= (old pieces).count() and pieces.has_all(terms) and terms.size > 0
 
     count = terms.size
-    for end in [first, first.opposite()] { terms = share(edit pieces, borrowed(terms), end, depth) }
+    for end in [first, first.opposite()] {
+      if has_repeats(terms, end) { terms = share(edit pieces, borrowed(terms), end, depth) }
+    }
 
     terms = runs.gather(edit pieces, terms)
     if terms.size < count { continue }
@@ -76,6 +78,15 @@ fn join_from(edit pieces: Pieces, rests: [Rest], first: End, depth: Int) -> Term
   }
 
   pieces.group(terms)
+}
+
+// Most lists have nothing more to share, and this is quicker than copying them to find that out.
+fn has_repeats(terms: [Term], end: End) -> Bool {
+  var found = terms.filter_map(term => end.piece_of(term))
+  count = found.size
+  found.sort()
+  found.dedup()
+  found.size < count
 }
 
 fn with_groups_opened(pieces: Pieces, terms: [Term]) -> List<Term> {
