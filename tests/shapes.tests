@@ -164,3 +164,10 @@ test "letters outside ASCII stay in their words" {
     == `{köln,münchen,zürich}-{büro,lager}-{1..8}`
   expect_folds_back("cafe,cafè,café")
 }
+
+test "one extra name doesn't break up a grid whose words have digits" {
+  expect refolded(`{web,db,s3}.{a100,t4,cpu}.{1..8},web.cpu.9`)
+    == `{db,s3,web}.{a100,cpu,t4}.{1..8},web.cpu.9`
+  expect refolded(`{k8s,ec2,vm}-{us1,eu2,ap}-{01..12},vm-ap-13`)
+    == `{ec2,k8s,vm}-{ap,eu2,us1}-{01..12},vm-ap-13`
+}
