@@ -96,3 +96,34 @@ test "a letter or an accent never does" {
   letter = each("ü", "é", "e\u{301}", "東", "ー", "々", "ß", "я")
   expect fold(["a{letter}", "b{letter}", "d{letter}"]) == "a{letter},b{letter},d{letter}"
 }
+
+// The extra name has the grid's first value in each field, until it's changed in one of these ways.
+type Change = new_value(u8, Word) | more_fields(Word) | fewer_fields
+type Changes = List<Change> where 1 <= it.size <= 2
+
+fn extra_name(grid: Grid, changes: Changes, separator: Str) -> Text {
+  var values = grid.map(field => spelled(field[0]))
+  for change in changes {
+    match change {
+      :new_value(at, word) => values[at % values.size] = spelled(word)
+      :more_fields(word) => values.push(spelled(word))
+      :fewer_fields => values.truncate(max(values.size - 1, 1))
+    }
+  }
+
+  values.join(separator)
+}
+
+test "one extra name leaves a grid whole" (grid: Grid, changes: Changes, pick: u16) {
+  separator = separators[pick % separators.size]
+  (names, extra) = (model.names_in(written(grid, separator)), extra_name(grid, changes, separator))
+  if not grid.all(has_choices) or names.has(extra) { return }
+
+  // The extra name can share the text before the grid's first brace, and after its last.
+  product = fold(names)
+  (first, last) = (
+    product.find('{') else panic("it's a product"),
+    product.find_last('}') else panic("it's a product"),
+  )
+  expect fold(names + [extra]).contains(product[first..=last])
+}
