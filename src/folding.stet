@@ -3,6 +3,7 @@
 // Names that differ only in their numbers are a family. Each family is folded into grids, and then
 // the families are joined by the text that they share.
 
+import ./extras
 import ./grids
 import ./letters { Letters }
 import ./pieces { Piece, Pieces, Term }
@@ -17,18 +18,12 @@ pub fn compact_expression(names: [Str], letters: Letters = :usual) -> Text {
   claim terminates
 
   var pieces = Pieces(letters)
-  rows = rows_of(edit pieces, names)
-  split = strays.split_off(pieces, rows)
-  var folded = fold_rows(edit pieces, rows)
-
-  // A grid with words in its columns spans several families, none of which can see its strays.
-  if take split is some(parts) {
-    halves = [
-      fold_rows(edit pieces, take parts.regulars),
-      fold_rows(edit pieces, take parts.strays),
-    ]
-    apart = sharing.join(edit pieces, halves)
-    if pieces.size(apart) < pieces.size(folded) { folded = apart }
+  folded = if extras.find(names, letters) is some(at) {
+    // It's kept apart even where merging would be shorter, since that would hide it.
+    parts = [fold_names(edit pieces, names[..at] + names[at + 1..]), pieces.term_of(names[at])]
+    sharing.join(edit pieces, parts)
+  } else {
+    fold_names(edit pieces, names)
   }
 
   expression = pieces.expression(folded)
@@ -47,6 +42,29 @@ pub fn shared_expression(names: [Str]) -> Text {
   rows = rows_of(edit pieces, names)
   joined = sharing.join(edit pieces, rows)
   pieces.expression(joined)
+}
+
+fn fold_names(edit pieces: Pieces, names: [Str]) -> Term {
+  proved require not names.is_empty()
+  claim pieces.count() >= (old pieces).count() and pieces.has(result)
+  claim never panics except ["deep recursion"]
+  claim terminates
+
+  rows = rows_of(edit pieces, names)
+  split = strays.split_off(pieces, rows)
+  var folded = fold_rows(edit pieces, rows)
+
+  // A grid with words in its columns spans several families, none of which can see its strays.
+  if take split is some(parts) {
+    halves = [
+      fold_rows(edit pieces, take parts.regulars),
+      fold_rows(edit pieces, take parts.strays),
+    ]
+    apart = sharing.join(edit pieces, halves)
+    if pieces.size(apart) < pieces.size(folded) { folded = apart }
+  }
+
+  folded
 }
 
 fn rows_of(edit pieces: Pieces, names: [Str]) -> List<Term> {

@@ -171,3 +171,8 @@ test "one extra name doesn't break up a grid whose words have digits" {
   expect refolded(`{k8s,ec2,vm}-{us1,eu2,ap}-{01..12},vm-ap-13`)
     == `{ec2,k8s,vm}-{ap,eu2,us1}-{01..12},vm-ap-13`
 }
+
+test "an extra name is kept apart, even where merging it would be shorter" {
+  expect_folds_back(`{gpu,north,qa,web}-node{1..4},north-node5`)
+  expect_folds_back(`{db,web}-{1..8},web-9`)
+}
