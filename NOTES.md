@@ -50,8 +50,9 @@ None.
 - Leading zeros don't count toward a range's 18 digits, and a number can't have a plus sign.
 - Membership and combining go by the names, byte for byte, however an expression spells them.
 - A combined answer of up to 100,000 names is the text that `fold` gives. A larger one is never
-  longer than the plain escaped list, keeps runs as ranges, and has a few products for a grid with a
-  hole.
+  longer than the plain escaped list, and keeps runs as ranges.
+- The promises that a grid is never refused, and that one with a hole is a few products, only cover
+  grids whose words don't contain the punctuation between their fields.
 - Swapping the inputs of a union or an intersection changes neither its answer nor whether it's too
   complex.
 - A malformed input is refused even if the answer wouldn't depend on it. If both are malformed, the

@@ -130,7 +130,12 @@ Where names have up to 100 bytes, these are never refused:
   the other is any expression of up to 1,000 bytes.
 - A grid of any count with another, or with up to 1,000 listed names, either way round. Here a grid
   is one product of up to eight fields with punctuation between them. Each is a list of up to 100
-  words or a range of step 1, and may have fixed text around it.
+  words or a range of step 1, and may have fixed text around it. **The words mustn't contain the
+  punctuation that's between the fields,** though they may contain any other.
+
+Such a grid with a hole comes back as a few products. Where the words do contain their separator, as
+in `{db,db-eu}-{eu,eu-web}`, the names don't show where a field ends. That grid, like any other
+expression, may be refused or come back long, but never with wrong names.
 
 **The limit.** Inputs with few names are listed. Others become automata, whose size depends on their
 shape and not their count, and then a combination is too complex if any of these holds:

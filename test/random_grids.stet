@@ -1,5 +1,6 @@
-// Combines random grids with each other and with listed names. These must never be refused, and are
-// too large for a model, so each answer is checked by its count and by looking names up in it.
+// Combines random grids with each other and with listed names. None may be refused, though no
+// promise covers those whose words contain their separator. They're too large for a model, so each
+// answer is checked by its count and by looking names up in it.
 
 import braces
 import random { Rng }
@@ -95,11 +96,12 @@ fn check(a: Str, b: Str, samples: [Text]) {
 }
 
 fn main() {
-  for seed in 0..80 {
+  for seed in 0..100 {
     var rng = random.new(u64(seed))
     first = List.filled_by(1 + rng.below(8), _ => drawn_field(edit rng))
     second = first.map(field => field.changed(edit rng))
-    separator = one_of(edit rng, ["-", ".", ":", " "])
+    separator =
+      one_of(edit rng, if seed < 80 { ["-", ".", ":", " "] } else { ["·", "–", "・", "、"] })
     (a, b) = (first.map(field => field.written()), second.map(field => field.written()))
     listed = drawn_names(edit rng, first, separator, 1 + rng.below(30))
     samples = listed

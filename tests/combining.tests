@@ -1,4 +1,5 @@
 import braces { SyntaxError, count, difference, fold, has, intersection, union }
+import random
 import ./drawing { Drawn }
 import ./model
 
@@ -96,4 +97,25 @@ test "names of over 1,000 characters are only combined by listing them" {
 test "a large answer keeps the blanks in its names" {
   expect difference(`rack {1..1000000} left`, "rack 1 left") == `rack {2..1000000} left`
   expect union(`\ {1..1000000}\ `, `\ 0\ `) == `\ {0..1000000}\ `
+}
+
+test "a modest grid whose words contain its separator is answered" {
+  grid = `{us-east,us-west,eu-west,eu,us}-{prod,pre-prod,dev}-{web,web-api,api,db,db-replica}-`
+  rest = difference(grid + `{1..9999}`, "us-east-prod-web-api-7")
+  expect count(rest).decimal() == "749924"
+  expect has(rest, "us-east-prod-web-7") and not has(rest, "us-east-prod-web-api-7")
+}
+
+test "a large grid whose words contain other punctuation is a few products with a hole" {
+  part = `{db,eu,us,web}`
+  var words = model.names_in("{part}\{,-{part}\{,-{part}\}\}"), rng = random.new(1)
+  fields = List.filled_by(8, _ => {
+    rng.shuffle(edit words)
+    copy words[..42]
+  })
+
+  hole = fields.map(field => field[0]).join(".")
+  rest = difference(fields.map(field => "\{{field.join(",")}\}").join("."), hole)
+  expect rest.size < 10_000 and not has(rest, hole)
+  expect count(rest).to_u64() == u64(42.pow(8) - 1)
 }
