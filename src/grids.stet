@@ -134,7 +134,18 @@ fn Partials.merge(edit self, column: Column) -> Map<Size, List<Piece>> {
 
   var sets = Map<Size, List<Piece>>(), kept = List<Partial>(), first_with_same_left = 0
   var latest_by_right = List<Size?>.filled(@rights, none)
-  for grid in @grids {
+  for done, grid in @grids {
+    invariant done == 0 or kept.size > 0
+    invariant latest_by_right.size == @rights
+    invariant every latest in latest_by_right {
+      if latest is some(at) { at < kept.size }
+    }
+
+    invariant every each in kept { each.row < column.values.size and each.right < @rights }
+    invariant every at, set in sets {
+      at < kept.size and set.size > 0 and every value in set { column.values.has(value) }
+    }
+
     if grid.shared < column.at { first_with_same_left = kept.size }
     if latest_by_right[grid.right] is some(at) and at >= first_with_same_left {
       edit set = sets.get_or_insert_by(at, () => [column.values[kept[at].row]].list())
@@ -162,6 +173,13 @@ fn Partials.tell_apart(edit self, values: [Values]) {
 
   var by_right = List<Values?>.filled(@rights, none), added = Map<(Size, Values), Size>()
   for at, value in values {
+    invariant @grids.size == values.size
+    invariant every index, grid in @grids {
+      grid.row == (old @grids)[index].row and grid.right < by_right.size
+    }
+
+    invariant every _, number in added { number < by_right.size }
+
     right = @grids[at].right
     if by_right[right] is none { by_right[right] = value }
     if by_right[right] == value { continue }
