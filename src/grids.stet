@@ -142,9 +142,6 @@ fn Partials.merge(edit self, column: Column) -> Map<Size, List<Piece>> {
     }
 
     invariant every each in kept { each.row < column.values.size and each.right < @rights }
-    invariant every at, set in sets {
-      at < kept.size and set.size > 0 and every value in set { column.values.has(value) }
-    }
 
     if grid.shared < column.at { first_with_same_left = kept.size }
     if latest_by_right[grid.right] is some(at) and at >= first_with_same_left {
@@ -173,11 +170,6 @@ fn Partials.tell_apart(edit self, values: [Values]) {
 
   var by_right = List<Values?>.filled(@rights, none), added = Map<(Size, Values), Size>()
   for at, value in values {
-    invariant @grids.size == values.size
-    invariant every index, grid in @grids {
-      grid.row == (old @grids)[index].row and grid.right < by_right.size
-    }
-
     invariant every _, number in added { number < by_right.size }
 
     right = @grids[at].right

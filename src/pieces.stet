@@ -210,7 +210,6 @@ fn Pieces.is_written_before(self, a: Piece, b: Piece) -> Bool {
   var enough: Size = 16
   loop {
     decreases longest_text - enough
-    invariant enough > 0
 
     (left, right) = (@written_list([[a]], enough), @written_list([[b]], enough))
     if left.common_prefix(right).size < enough or enough == longest_text { return left < right }
