@@ -1,14 +1,17 @@
 # Notes
 
 ## Open questions
-None.
+- A grid of two rows with one name missing is also a smaller grid with one extra name. It's written
+  as that, by rule 5: `{db,web}-{1..8},web-9`, and not the shorter `db-{1..8},web-{1..9}`. Should two
+  rows be an exception?
 
 ## Rules that must always hold
 1. Expanding what I folded gives me exactly my names, each once, with none added or lost.
 2. Leading zeros matter: 7 and 07 are never merged.
 3. The same names give the same expression, in whatever order and however often I pass them.
 4. The expression is never longer than the plain escaped list.
-5. A complete grid of separate fields comes back as one product, like `rack{1..4}-node{01..16}`.
+5. A complete grid of separate fields comes back as one product, like `rack{1..4}-node{01..16}`,
+   whether or not its punctuation is ASCII. One extra name doesn't break it up.
 6. The count is exactly how many names would be listed, and neither counting nor listing builds
    them all at once.
 7. A malformed expression is refused, with the place of the mistake, before any name is listed.
@@ -18,12 +21,16 @@ None.
 11. Membership says yes just when expanding would list the name.
 12. Blanks that I put around the items of an expression never change its names or their order.
 13. A refusal points at the mistake in the text as I wrote it, counting its blanks.
+14. A combination that's promised an answer gets one, within 10 seconds and 1 GB for inputs of up to
+    a megabyte.
 
 ## Other rules
 - The plain escaped list is `a,b`, with no braces around it, and its length is in bytes.
-- Compact means short and easy to read, and not shortest. A grid alone, or with one extra name, is
-  found. Two grids with values in common, a small one with several extras, or one whose values
-  contain its separator can come back in more pieces than a person would write.
+- Compact means short and easy to read, and not shortest. Two grids with values in common, a small
+  one with several extras, or one whose values contain its separator can come back in more pieces
+  than a person would write.
+- A grid and its extra name still share the text that both begin or end with, and are in the list's
+  usual order, so the extra name can come first.
 - If the search proposes the wrong names, `fold` quietly returns the plain list, sorted by bytes.
 - `escape` leaves dots alone.
 - A blank after a backslash is part of the name, even at an item's start or end. So a backslash at
@@ -51,8 +58,6 @@ None.
 - Membership and combining go by the names, byte for byte, however an expression spells them.
 - A combined answer of up to 100,000 names is the text that `fold` gives. A larger one is never
   longer than the plain escaped list, and keeps runs as ranges.
-- The promises that a grid is never refused, and that one with a hole is a few products, only cover
-  grids whose words don't contain the punctuation between their fields.
 - Swapping the inputs of a union or an intersection changes neither its answer nor whether it's too
   complex.
 - A malformed input is refused even if the answer wouldn't depend on it. If both are malformed, the

@@ -109,9 +109,13 @@ combining do that for you, as in `rack{1..4}{,\ spare}`.
 it's what Unicode classes as punctuation (general category P), such as `·`, `–`, `—`, `・`, `、`, `：`
 and `／`. Every other character outside ASCII is part of a word, as ü, é, 東 and symbols such as → are.
 
+A complete grid comes back as one product. If its words don't contain the punctuation between its
+fields, one extra name doesn't break it up, even where that would be shorter:
+`{db,s3,web}.{1..8},web.9`.
+
 The expression is short, but not always the shortest possible. A grid of a million names folds in
-about 2 seconds and 350 MB, and a million random words in about 11. Long names that nest deeply can
-take over 100 times their size in memory. Listing ten million names takes 0.2 seconds, and under
+about 2 seconds and 350 MB, and a million random words in about 11. Long names with many fields can
+take about 50 times their size in memory. Listing ten million names takes 0.2 seconds, and under
 1 MB.
 
 ## Combining
@@ -142,15 +146,17 @@ shape and not their count, and then a combination is too complex if any of these
 - It takes over 250 million steps, which is up to about 5 seconds or 750 MB. Steps are counted, not
   timed, so the same inputs are always refused or always answered. A long range with a step can
   reach that, as in `{1..1000000000000}` less `{1..1000000000000..97}`. So can two megabytes of
-  unrelated names.
-- It has to follow a name for over 1,000 characters.
+  unrelated names. If the names have punctuation outside ASCII, an answer that's too much work to
+  write gets a second try, with the same steps and that punctuation inside its words.
+- It has to follow a name for 1,000 characters or more.
 - Its answer has up to 100,000 names, and they're too large to fold: over 10 million bytes in all,
   where each byte after a name's 100th counts as three.
 
-Taking one name out of a grid of any count takes a few milliseconds. Of the hostile inputs of up to
-a megabyte that were tried, the slowest combination took 7 seconds and the largest 750 MB. `has` took
-up to 5 seconds and 130 MB with a name of 250 bytes. Its time can grow with the expression's size
-times the name's, so limit both if they come from someone else.
+Taking one name out of a grid takes a few milliseconds, or up to a second if the answer is small
+enough to fold. Of the hostile inputs of up to a megabyte that were tried, the slowest combination
+took about 7 seconds and the largest 750 MB. `has` took up to 5 seconds and 130 MB with a name of 250
+bytes. Its time can grow with the expression's size times the name's, so limit both if they come
+from someone else.
 
 ## What's proved, checked and tested
 **Proved,** for every input:
@@ -196,7 +202,8 @@ times the name's, so limit both if they come from someone else.
   separate plain expander, on every short expression and on generated ones, including the problem
   and offset of each refusal, and ranges of 18 digits.
 - That `fold` is compact: the search's proposals are right, are accepted, and have the grids, runs
-  and shared text.
+  and shared text. That includes grids with any punctuation, and with one extra name
+  (tests/grids.tests).
 - That combinations which aren't small have the right names, each once. Unlike `fold`'s search,
   their work isn't checked on every call. The automata and their writer are compared with the plain
   expander on small sets. Large answers are checked by their counts and by looking names up
@@ -204,8 +211,7 @@ times the name's, so limit both if they come from someone else.
 - That an answer of up to 100,000 names is the text that `fold` gives, and that a larger one is
   readable and no longer than the plain list.
 - That grids and the larger unions are never refused, and that the calls keep to 10 seconds and 1 GB
-  (test/large_combinations.stet). Neither always holds: a grid whose words contain its separator can
-  be refused, and one combination took 12 seconds and 1.3 GB. REVIEWS.md has the inputs.
+  (test/large_combinations.stet and test/heavy_folds.stet).
 - That folded and combined expressions have no backslash before a blank in the middle of an item.
 - That escaped names can be put together with groups of your own.
 - That large inputs take little time (test/large.stet), even where the count is huge
