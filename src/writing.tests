@@ -135,3 +135,20 @@ test "the rules hold for grids inside numbers" (a: Runs, tails: Runs, b: Runs, z
   )
   expect_rules_hold(grids.join(","), b.map(run => start + run.written()).join(","))
 }
+
+fn steps_to_rewrite(expression: Text) -> Int {
+  var sets = States(Budget(1_000_000_000))
+  state = building.state_of(edit sets, syntax.tokenize(expression))
+  _ = expression_for(edit sets, state)
+  1_000_000_000 - sets.budget.steps
+}
+
+// The steps decide what's too complex, so a change in them changes which inputs are answered.
+test "building and writing take a fixed number of steps" {
+  words = `{db,mail,web}-{dev,prod}.sd{a..f},mail-test.sda,\ {\,,\\}`
+  numbers = `room{1..99999999}{01..16},sim-89012601234567890123{000001..500000}`
+  mixed = `{{0..9},{a..f}}`.repeat(4) + `,{1..99999..7}`
+  expect steps_to_rewrite(words) == 13_751
+  expect steps_to_rewrite(numbers) == 43_541
+  expect steps_to_rewrite(mixed) == 136_381
+}

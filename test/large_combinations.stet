@@ -136,6 +136,21 @@ fn combine_words_that_contain_their_separator() {
   })
 }
 
+// These look harmless, so README.md warns of them.
+fn refuse_irregular_numbers() {
+  check("a million names with a large step", () => {
+    _ = braces.union(`{0..1125899906842624..1073741824}`, "") catch error {
+      return error is :too_complex
+    }
+
+    false
+  })
+
+  var rng = random.new(6)
+  scattered = List.filled_by(60_000, _ => "job{1 + rng.below(1_000_000_000_000)}").join(",")
+  check("a megabyte of scattered numbers", () => is_refused(`job{1..1000000000000}`, scattered))
+}
+
 fn refuse_hostile_inputs() {
   check(
     "large steps",
@@ -175,5 +190,6 @@ fn main() {
   combine_grids()
   combine_grids_of_ids()
   combine_words_that_contain_their_separator()
+  refuse_irregular_numbers()
   refuse_hostile_inputs()
 }

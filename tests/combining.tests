@@ -22,6 +22,19 @@ test "names are compared by their bytes, however they're spelled" {
   expect intersection(`room{1..12}{01..16}`, `room{1100..1199}`) == `room{1101..1116}`
 }
 
+test "a stray character or comma is part of what's combined" {
+  fleet = "web1,web2,web3"
+  expect difference(fleet, "\u{feff}web1,web2") == `web{1,3}`
+  expect difference(fleet, "web1,\u{a0}web2") == `web{2,3}`
+  expect difference(fleet, "web1\nweb2") == `web{1..3}`
+  expect union("web1,web2,", "db") == `,db,web{1,2}`
+}
+
+test "a grid of two rows with a hole is a smaller grid and the rest of a row" {
+  expect difference(`rack{1,2}-node{01..16}`, "rack1-node07")
+    == `rack{{1,2}-node{{01..06},{08..16}},2-node07}`
+}
+
 test "a malformed input is refused, even if the answer wouldn't depend on it" {
   unclosed = SyntaxError { problem: :unclosed_brace, offset: 3 }
   unopened = SyntaxError { problem: :unopened_brace, offset: 1 }
@@ -49,6 +62,12 @@ test "a few names can be combined with an expression of any count" {
   expect intersection(few, sparse) == "1,999984"
   expect intersection(sparse, few) == "1,999984"
   expect difference(few, sparse) == "2,3"
+}
+
+test "a range with a large step can be counted, searched and intersected with a few names" {
+  gibibytes = `{0..1125899906842624..1073741824}`
+  expect count(gibibytes).to_u64() == 1_048_577 and has(gibibytes, "2147483648")
+  expect intersection(gibibytes, `{2147483647..2147483649}`) == "2147483648"
 }
 
 test "huge inputs can have a small answer" {
@@ -88,10 +107,27 @@ test "a large answer is the same either way round, and spells each name once" {
   expect intersection(a, b) == `n{100000..700000}` and intersection(b, a) == `n{100000..700000}`
 }
 
-test "names of over 1,000 characters are only combined by listing them" {
+test "names of 1,000 characters or more are only combined by listing them" {
   start = "x".repeat(1000)
   expect difference(start + `{1..9}`, start + "9") == start + `{1..8}`
   expect difference(start + `{1..999999}`, start + "9") fails :too_complex
+
+  // With their six digits, these names have 999 characters and 1,000.
+  (within, beyond) = ("a".repeat(993), "a".repeat(994))
+  expect difference(within + `{000000..200000}`, within + "000005")
+    == within + `{{000000..000004},{000006..200000}}`
+  expect difference(beyond + `{000000..200000}`, beyond + "000005") fails :too_complex
+}
+
+test "a large answer's ranges rise, and have no minus signs" {
+  expect union(`n{200000..1}`, "") == `n{1..200000}`
+  expect union(`n{-200000..-1}`, "") == `n-{1..200000}`
+  expect difference(`n{1..400000}`, `n{2..400000..2}`) == `n{1..399999..2}`
+}
+
+test "a large answer escapes its braces, commas and backslashes" {
+  expect difference(`id\{{1..200000}\}`, `id\{7\}`) == `id\{{{1..6},{8..200000}}\}`
+  expect difference(`{a\,b,c\\}-{1..200000}`, `c\\-1`) == `a\,b-{1..200000},c\\-{2..200000}`
 }
 
 test "a large answer keeps the blanks in its names" {

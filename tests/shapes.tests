@@ -157,6 +157,11 @@ test "punctuation outside ASCII separates a grid's fields" {
   expect refolded(grid.join(mark)) == product.join(mark)
 }
 
+test "a symbol stays in its word, unlike punctuation" {
+  expect refolded(`{web,db,api}·{prod,dev}`) == `{api,db,web}·{dev,prod}`
+  expect refolded(`{web,db,api}→{prod,dev}`) == `{api,db,web}{→dev,→prod}`
+}
+
 test "letters outside ASCII stay in their words" {
   expect refolded(`{東京,大阪,名古屋}・{本番,検証,開発}・{1..8}`)
     == `{名古屋,大阪,東京}・{本番,検証,開発}・{1..8}`
@@ -175,4 +180,9 @@ test "one extra name doesn't break up a grid whose words have digits" {
 test "an extra name is kept apart, even where merging it would be shorter" {
   expect_folds_back(`{gpu,north,qa,web}-node{1..4},north-node5`)
   expect_folds_back(`{db,web}-{1..8},web-9`)
+}
+
+test "an extra name can be empty, or end in a blank" {
+  expect_folds_back(`,{db,web}-{1..3}`)
+  expect_folds_back(`{db,web}-{1..3},login\ `)
 }
