@@ -8,13 +8,12 @@ pub module
 must not panic
 
 import big
+import ./src/checking { sorted_set }
 import ./src/combining { are_small, are_well_formed, is_answer, is_fair_refusal }
 import ./src/counting
-import ./src/folding
-import ./src/letters { Letters }
 import ./src/listing
 import ./src/matching { Matcher }
-import ./src/meaning { bytes_of, has_exactly, mistake_in, names_of, stands_for }
+import ./src/meaning { bytes_of, mistake_in, names_of, stands_for }
 import ./src/syntax
 
 pub type SyntaxError = syntax.SyntaxError
@@ -39,10 +38,7 @@ pub fn fold(names: [Str]) -> Text {
   claim never panics except ["deep recursion"]
   claim terminates
 
-  set = sorted_set(names)
-  prove every name in names { bytes_of(set).count_of(name.bytes) == 1 }
-
-  fold_set(set, :usual)
+  checking.fold(names)
 }
 
 pub proof fn order_and_repeats_are_ignored(a: [Str], b: [Str]) {
@@ -51,50 +47,6 @@ pub proof fn order_and_repeats_are_ignored(a: [Str], b: [Str]) {
   claim fold(a) == fold(b)
 
   same_members_sorted(sorted_set(a), sorted_set(b), (x, y) => x < y)
-}
-
-internal fn fold_set(names: [Str], letters: Letters) -> Text {
-  claim has_exactly(result, names)
-  claim result.size <= syntax.plain_list_size(names)
-
-  if names.size <= 1 { return syntax.plain_list(names) }
-  accept_or_list(folding.compact_expression(names, letters), names)
-}
-
-// The search isn't proved to be right, and a wrong expression could send a command to the wrong
-// machines. So what it proposes is only used once it's been checked. The plain list is always
-// right, and hides a slip in the search, so tests/folding.tests looks at the proposals themselves.
-internal fn accept_or_list(take proposed: Text, names: [Str]) -> Text {
-  claim has_exactly(result, names)
-  claim result.size <= syntax.plain_list_size(names)
-
-  plain = syntax.plain_list(names)
-  if proposed.size <= plain.size and expands_to(proposed, names) { proposed } else { plain }
-}
-
-fn sorted_set(names: [Str]) -> List<Str> {
-  claim every name in names { result.has(name) }
-  claim every name in result { names.has(name) }
-  claim result.strictly_sorted((a, b) => a < b)
-
-  var set = names.sorted()
-  set.dedup()
-  set
-}
-
-fn expands_to(expression: Str, sorted_names: [Str]) -> Bool {
-  claim if result { has_exactly(expression, sorted_names) }
-  claim never panics except ["deep recursion"]
-  claim terminates
-
-  // Counting first keeps a wrong expression from being listed forever.
-  size = count(expression) catch _ { return false }
-  if size.to_u64() != u64(sorted_names.size) { return false }
-  var listed = expand(expression).list() catch _ { return false }
-  spec unsorted = listed
-  listed.sort()
-  prove unsorted.map(name => name.bytes) == names_of(expression)
-  listed.map(name => name[..]) == sorted_names
 }
 
 // Returns the name with a backslash before each brace, comma and backslash, and before a blank

@@ -5,11 +5,10 @@
 
 part proofs/combining
 
-import ../braces
 import ./budget { Budget, TooMuchWork }
 import ./building
+import ./checking
 import ./counting
-import ./folding
 import ./listing
 import ./matching { Matcher }
 import ./meaning { Name, mistake_in, names_of }
@@ -73,7 +72,7 @@ fn answer_for(operation: Operation, a: Operand, b: Operand) -> Text fails Combin
   }
 
   listed = by_listing(operation, a, b)
-  if listed is some(names) and weight_of(names) <= most_weight { return braces.fold(names) }
+  if listed is some(names) and weight_of(names) <= most_weight { return checking.fold(names) }
 
   answer = by_states(operation, a, b) catch _ {
     names = listed else fail :too_complex
@@ -83,7 +82,7 @@ fn answer_for(operation: Operation, a: Operand, b: Operand) -> Text fails Combin
 
   match answer {
     :written(expression) => expression
-    :names(names) => braces.fold(names)
+    :names(names) => checking.fold(names)
   }
 }
 
@@ -92,7 +91,7 @@ fn answer_for(operation: Operation, a: Operand, b: Operand) -> Text fails Combin
 fn shared_in_batches(names: [Text]) -> Text {
   sorted = names.map(name => name[..]).sorted()
   batches = sorted.chunks(most_listed)
-  batches.map(batch => braces.accept_or_list(folding.shared_expression(batch), batch)).join(",")
+  batches.map(batch => checking.fold_set_quickly(batch)).join(",")
 }
 
 // The names are folded once the states have been freed.

@@ -3,7 +3,7 @@
 // The state becomes a graph whose edges are whole fields, so that words stay whole and runs of
 // numbers become ranges. Each name is one route through the graph, and so it's spelled once.
 
-import ../braces
+import ./checking
 import ./labels { Label }
 import ./letters { Letters }
 import ./numbers
@@ -122,7 +122,7 @@ fn Graph.folded(edit self, edit sets: States, heads: State) -> Label {
   sets.budget.spend(250 * heads.count + i128(heads.escaped_size) * (4 + heads.height / 8))
   label = match states.names_of(heads, edit sets.budget) {
     [name] if labels.is_lone_blank(name) => labels.of(name)
-    names => labels.of(braces.fold_set(names, @letters))
+    names => labels.of(checking.fold_set(names, @letters))
   }
 
   @labels[heads.id] = label

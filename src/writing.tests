@@ -1,6 +1,7 @@
 // The package only writes a state that has over 100,000 names. Here it's given small ones, whose
 // names the model can list.
 
+import braces
 import ./budget { Budget }
 import ./building
 import ./combining { Operation }
