@@ -12,18 +12,10 @@ import ./counting
 import ./listing
 import ./matching { Matcher }
 import ./meaning { Name, mistake_in, names_of }
+import ./operation { Operation }
 import ./states { States }
 import ./syntax { SyntaxError, Token }
 import ./writing
-
-pub type Operation = union | intersection | difference
-
-// Says whether the answer has a name, from which of the inputs have it.
-pub table Operation.keeps(self, is_in_first: Bool, is_in_second: Bool) -> Bool {
-  :union        | _ | _ => is_in_first or is_in_second
-  :intersection | _ | _ => is_in_first and is_in_second
-  :difference   | _ | _ => is_in_first and not is_in_second
-}
 
 pub type Input = first | second
 pub type CombineError = malformed(Input, SyntaxError) | too_complex

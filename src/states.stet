@@ -2,7 +2,7 @@
 // the state that follows each. Equal sets are one state, so a grid takes few however large it is.
 
 import ./budget { Budget }
-import ./combining { Operation }
+import ./operation { Operation }
 
 // Working on a state can recurse once for each character of a name, and is refused beyond this.
 pub const deepest = 1000

@@ -4,7 +4,7 @@
 import braces
 import ./budget { Budget }
 import ./building
-import ./combining { Operation }
+import ./operation { Operation }
 import ../tests/drawing { Drawn }
 import ../tests/model
 
