@@ -8,13 +8,13 @@ pub module
 must not panic
 
 import big
-import ./src/checking { sorted_set }
 import ./src/combining { are_small, are_well_formed, is_answer, is_fair_refusal }
-import ./src/counting
-import ./src/listing
-import ./src/matching { Matcher }
+import ./src/folding/checking { sorted_set }
 import ./src/meaning { bytes_of, mistake_in, names_of, stands_for }
-import ./src/syntax
+import ./src/reading/counting
+import ./src/reading/listing
+import ./src/reading/matching { Matcher }
+import ./src/syntax/syntax
 
 pub type SyntaxError = syntax.SyntaxError
 pub type Problem = syntax.Problem

@@ -3,7 +3,7 @@
 
 import ./braces { count, escape, expand, fold, intersection, union }
 import ./src/meaning
-import ./src/syntax { are_blanks, is_item_edge, moved, padded }
+import ./src/syntax/syntax { are_blanks, is_item_edge, moved, padded }
 
 // Listing ends, after exactly as many names as were counted.
 pub fn count_is_what_is_listed(expression: Str) -> ProofOnly<Bool> {

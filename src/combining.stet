@@ -5,17 +5,17 @@
 
 part proofs/combining
 
-import ./budget { Budget, TooMuchWork }
-import ./building
-import ./checking
-import ./counting
-import ./listing
-import ./matching { Matcher }
+import ./automata/budget { Budget, TooMuchWork }
+import ./automata/building
+import ./automata/operation { Operation }
+import ./automata/states { States }
+import ./folding/checking
 import ./meaning { Name, mistake_in, names_of }
-import ./operation { Operation }
-import ./states { States }
-import ./syntax { SyntaxError, Token }
-import ./writing
+import ./reading/counting
+import ./reading/listing
+import ./reading/matching { Matcher }
+import ./syntax/syntax { SyntaxError, Token }
+import ./writing/writing
 
 pub type Input = first | second
 pub type CombineError = malformed(Input, SyntaxError) | too_complex

@@ -1,7 +1,7 @@
 // What an expression means, defined on its bytes. None of this is ever run: it's what the code is
 // proved to agree with, so it has to stay apart from the code, and as plain as it can be.
 
-import ./syntax { Problem }
+import ./syntax/syntax { Problem }
 
 pub type Name = List<u8>
 

@@ -1,6 +1,6 @@
 import braces { fold }
 import random
-import ../src/folding
+import ../src/folding/folding
 import ./model
 
 fn plain_list_size(names: [Text]) -> Int {

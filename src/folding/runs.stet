@@ -1,7 +1,7 @@
 // Finds runs of numbers or letters, such as 01, 02, 03 or sda, sdb, sdc, and writes them as ranges.
 
+import ../syntax/range { Number, Range, Step, Style }
 import ./pieces { Pieces, Term }
-import ./range { Number, Range, Step, Style }
 
 // Replaces each run among the terms that are a single number or word.
 pub fn gather(edit pieces: Pieces, take terms: List<Term>) -> List<Term> {

@@ -1,6 +1,6 @@
 // Evenly spaced numbers. Unlike a range, they always rise, and both ends are among them.
 
-import ./range { Number, Step }
+import ../syntax/range { Number, Step }
 
 pub data Progression { low: Number, high: Number, step: Step } where low <= high
 

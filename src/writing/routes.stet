@@ -3,9 +3,9 @@
 // It takes out one stop after another, and joins each way in to each way out. That repeats some
 // labels, so the stops that repeat the least go first.
 
-import ./budget { Budget }
+import ../automata/budget { Budget }
+import ../automata/states { Amount, plenty }
 import ./labels { Label }
-import ./states { Amount, plenty }
 
 // The label on the way to each of the next stops, by its id.
 pub type Ways = Map<Size, Label>

@@ -3,13 +3,13 @@
 // Names that differ only in their numbers are a family. Each family is folded into grids, and then
 // the families are joined by the text that they share.
 
+import ../syntax/letters { Letters }
+import ../syntax/syntax
 import ./extras
 import ./grids
-import ./letters { Letters }
 import ./pieces { Piece, Pieces, Term }
 import ./sharing
 import ./strays
-import ./syntax
 
 // The names are sorted and distinct, and there's at least one.
 pub fn compact_expression(names: [Str], letters: Letters = :usual) -> Text {

@@ -3,12 +3,12 @@
 // The search isn't proved to be right, and a wrong expression could send a command to the wrong
 // machines. So the rest of the package only gets its proposals through here.
 
-import ./counting
+import ../meaning { bytes_of, has_exactly, mistake_in, names_of }
+import ../reading/counting
+import ../reading/listing
+import ../syntax/letters { Letters }
+import ../syntax/syntax
 import ./folding
-import ./letters { Letters }
-import ./listing
-import ./meaning { bytes_of, has_exactly, mistake_in, names_of }
-import ./syntax
 
 pub fn fold(names: [Str]) -> Text {
   claim mistake_in(result) is none

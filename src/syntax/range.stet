@@ -1,6 +1,6 @@
 // A range of numbers or letters, such as the `01..16` in `node{01..16}`.
 
-import ./meaning { Name }
+import ../meaning { Name }
 import ./syntax { Problem }
 
 // Any number of up to 18 digits fits in an Int, and so does the distance between two of them.

@@ -5,10 +5,10 @@
 
 part proofs/matching
 
+import ../meaning { Name, prefixed, product }
+import ../syntax/range { Number, Range, Style }
+import ../syntax/syntax { Token }
 import ./listing { Link, endings_at, later_at }
-import ./meaning { Name, prefixed, product }
-import ./range { Number, Range, Style }
-import ./syntax { Token }
 
 pub type Matcher { tokens: List<Token>, links: List<Link> }
   claim listing.are_links(@tokens, @links)

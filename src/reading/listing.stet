@@ -5,8 +5,8 @@
 
 part proofs/listing
 
-import ./meaning { Name, prefixed, product }
-import ./syntax { Token, is_one_group, reading_at }
+import ../meaning { Name, prefixed, product }
+import ../syntax/syntax { Token, is_one_group, reading_at }
 
 // The names that haven't been listed yet. Its memory is in proportion to the expression's size.
 pub type Names { tokens: List<Token>, links: List<Link>, name: Text, choices: List<Choice> }

@@ -3,14 +3,14 @@
 // The state becomes a graph whose edges are whole fields, so that words stay whole and runs of
 // numbers become ranges. Each name is one route through the graph, and so it's spelled once.
 
-import ./checking
+import ../automata/states { Edge, State, States, deepest }
+import ../folding/checking
+import ../syntax/letters { Letters }
+import ../syntax/syntax
 import ./labels { Label }
-import ./letters { Letters }
 import ./numbers
 import ./routes { Stop, Ways }
 import ./splitting { Cut, Part, Splits, most_words }
-import ./states { Edge, State, States, deepest }
-import ./syntax
 
 // The state has at least two names.
 pub fn expression_for(edit sets: States, state: State) -> Text {

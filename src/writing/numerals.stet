@@ -1,9 +1,9 @@
 // Finds the runs in a set of numerals, without listing them.
 
-import ./budget { Budget }
-import ./progression { Progression }
-import ./range { Number, Range, Style, max_digits }
-import ./states { Edge, State, deepest }
+import ../automata/budget { Budget }
+import ../automata/progression { Progression }
+import ../automata/states { Edge, State, deepest }
+import ../syntax/range { Number, Range, Style, max_digits }
 
 // A state of numerals for each width that there is, from the narrowest up.
 pub type Numerals = List<State>

@@ -1,9 +1,9 @@
 // Parts of a large answer. They're joined without copying their text, which is only written once
 // the answer is known to be affordable.
 
-import ./budget { Budget }
-import ./states { Amount, plenty }
-import ./syntax
+import ../automata/budget { Budget }
+import ../automata/states { Amount, plenty }
+import ../syntax/syntax
 
 pub type Label = Frozen<Tree>
 

@@ -1,9 +1,9 @@
 // Cuts words and numbers where that lets a long part of them be shared, as in
 // `backup{daily,weekly}`.
 
+import ../syntax/range { Range }
 import ./ends { End }
 import ./pieces { Piece, Pieces, Term }
-import ./range { Range }
 
 // Shorter stems, in bytes, are mostly shared by chance, as in `{stag,test}ing` or `100{07,42}`.
 const shortest_word_stem = 4

@@ -2,11 +2,11 @@
 // names the model can list.
 
 import braces
-import ./budget { Budget }
-import ./building
-import ./operation { Operation }
-import ../tests/drawing { Drawn }
-import ../tests/model
+import ../../tests/drawing { Drawn }
+import ../../tests/model
+import ../automata/budget { Budget }
+import ../automata/building
+import ../automata/operation { Operation }
 
 fn written(operation: Operation, a: Text, b: Text) -> Text {
   var sets = States(Budget(1_000_000_000))

@@ -1,6 +1,6 @@
+import ../../tests/drawing { Drawn }
+import ../../tests/model
 import ./budget { Budget }
-import ../tests/drawing { Drawn }
-import ../tests/model
 
 fn new_states() -> States { States(Budget(1_000_000_000)) }
 

@@ -4,7 +4,7 @@
 part proofs/escaping, proofs/padding, proofs/syntax
 
 import scan
-import ./meaning {
+import ../meaning {
   Group, Mistake, Name, Reading, Unclosed, bytes_of, after_blanks, stands_for, is_blank,
   is_item_end, is_lone_empty_name, is_special, mistake_from, mistake_in, names_of, range_size,
   reading_of,

@@ -1,12 +1,12 @@
 // Writes a set of numerals as its runs. Where those repeat a pattern, as in `{1..99999}{01..16}`,
 // or are too wide for a range, it's written as products of heads and tails.
 
-import ./budget { Budget }
+import ../automata/budget { Budget }
+import ../automata/states { State, States, deepest }
+import ../syntax/range { max_digits }
 import ./labels { Label }
 import ./numerals { Finder, Numerals, Run }
-import ./range { max_digits }
 import ./splitting { Part, Splits }
-import ./states { State, States, deepest }
 
 // Cutting a number makes it harder to read, so products need to have this many times fewer items.
 const least_saving = 4

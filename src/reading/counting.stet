@@ -3,8 +3,8 @@
 part proofs/counting
 
 import big { Nat }
-import ./meaning { Group, Name, Reading }
-import ./syntax { Token, depth, reading_at }
+import ../meaning { Group, Name, Reading }
+import ../syntax/syntax { Token, depth, reading_at }
 import ./totals { Total }
 
 // A group that's partly counted: the total of its finished alternatives, and the names so far in

@@ -3,7 +3,7 @@
 // Cut after its first field, a grid is each of some heads followed by each of some tails, whatever
 // its words are made of. So each mark that could end that field is tried.
 
-import ./letters { Letters }
+import ../syntax/letters { Letters }
 
 // Returns the extra name's position. The names are sorted and distinct.
 pub fn find(names: [Str], letters: Letters) -> Size? {

@@ -2,9 +2,9 @@
 // that two pieces can be compared by their ids.
 
 import unicode
-import ./letters { Letters }
-import ./range { Number, Range, max_digits }
-import ./syntax
+import ../syntax/letters { Letters }
+import ../syntax/range { Number, Range, max_digits }
+import ../syntax/syntax
 
 pub type Piece = Size
 

@@ -1,7 +1,7 @@
 // Splits a set of names into products, each of some heads and what can follow them all.
 
-import ./letters { Letters }
-import ./states { Edge, State, States, deepest }
+import ../automata/states { Edge, State, States, deepest }
+import ../syntax/letters { Letters }
 
 // More words than this in one field, as in `{a..z}{a..z}{a..z}`, are taken a letter at a time.
 pub const most_words = 2000

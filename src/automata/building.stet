@@ -1,9 +1,9 @@
 // Builds the state for an expression's names, without listing them.
 
+import ../syntax/range { Range, max_digits }
+import ../syntax/syntax { Token }
 import ./progression { Progression }
-import ./range { Range, max_digits }
 import ./states { Edge, State, States, deepest }
-import ./syntax { Token }
 
 const largest_scale = 10.pow(max_digits)
 
