@@ -3,7 +3,7 @@
 import ../syntax/range { Range, max_digits }
 import ../syntax/syntax { Token }
 import ./progression { Progression }
-import ./states { Edge, State, States, deepest }
+import ./states { Edge, State, States, deepest_recursion }
 
 const largest_scale = 10.pow(max_digits)
 
@@ -88,7 +88,7 @@ fn after_digits(
   edit built: Map<(Progression, Int), State>,
 ) -> State {
   proved require 0 <= scale <= largest_scale
-  max_depth deepest
+  max_depth deepest_recursion
 
   unit = scale / 10
   if unit == 0 { return endings }

@@ -5,7 +5,7 @@ import ./budget { Budget }
 import ./operation { Operation }
 
 // Working on a state can recurse once for each character of a name, and is refused beyond this.
-pub const deepest = 1000
+pub const deepest_recursion = 1000
 
 pub type State = Frozen<Node>
 
@@ -86,7 +86,7 @@ pub fn States.prefixed(edit self, text: Str, take endings: State) -> State {
 }
 
 pub fn States.combine(edit self, operation: Operation, a: State, b: State) -> State {
-  max_depth deepest
+  max_depth deepest_recursion
 
   // Here every name is in the same inputs, so all are kept or none is.
   if a.id == b.id or a.count == 0 or b.count == 0 {
@@ -138,7 +138,7 @@ pub fn names_of(state: State, edit budget: Budget) -> List<Text> {
 }
 
 fn add_names(state: State, edit start: Text, edit names: List<Text>, edit budget: Budget) {
-  max_depth deepest
+  max_depth deepest_recursion
 
   if state.is_end {
     budget.spend(start.size)

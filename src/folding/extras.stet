@@ -20,25 +20,25 @@ pub fn find(names: [Str], letters: Letters) -> Size? {
   for char in Set.of(early[fixed..].char_list()) {
     if letters.has(char) or char.is_digit() { continue }
     mark = "{char}"
-    if extra_among(names.map(name => cut(name, fixed, mark))) is some(at) { return at }
+    if extra_among(names.map(name => halves_of(name, fixed, mark))) is some(at) { return at }
   }
 
   none
 }
 
-type Cut { head: [u8], tail: [u8] }
+type Halves { head: [u8], tail: [u8] }
 
 // The head ends with the first mark after the fixed text, or else it's the whole name.
-fn cut(name: [u8], fixed: Size, mark: [u8]) -> Cut {
+fn halves_of(name: [u8], fixed: Size, mark: [u8]) -> Halves {
   from name
 
   (_, after) = name.last_items(max(name.size - fixed, 0)).cut_bytes(mark)
   tail = after else name[name.size..]
-  Cut { head: name[..name.size - tail.size], tail }
+  Halves { head: name[..name.size - tail.size], tail }
 }
 
 // Each of a grid's heads has equally many names, so the extra one's head has one more, or only it.
-fn extra_among(names: [Cut]) -> Size? {
+fn extra_among(names: [Halves]) -> Size? {
   claim if result is some(at) { at < names.size }
 
   by_head = names.chunks_by(name => name.head)

@@ -271,12 +271,12 @@ fn Pieces.outline(self, terms: [Term]) -> (Text, Size) {
 }
 
 // A list that's being written: what's left of one item, and the items after it.
-type Unwritten { rest: [Piece], items: [Term] }
+type OpenList { rest: [Piece], items: [Term] }
 
-fn Unwritten.new(items: [Term]) -> Unwritten {
+fn OpenList.new(items: [Term]) -> OpenList {
   proved require not items.is_empty()
 
-  Unwritten { rest: items[0], items: items[1..] }
+  OpenList { rest: items[0], items: items[1..] }
 }
 
 // Writes the terms in full, with commas between them. It stops once it has `enough` bytes.
@@ -285,7 +285,7 @@ fn Pieces.written_list(self, terms: [Term], enough: Size) -> Text {
   claim never panics
   claim terminates
 
-  var text = "", item_start = 0, list = Unwritten(terms), outer = List<Unwritten>()
+  var text = "", item_start = 0, list = OpenList(terms), outer = List<OpenList>()
   while text.size < enough {
     decreases enough - text.size
     invariant @has(list.rest) and @has_all(list.items)
@@ -296,7 +296,7 @@ fn Pieces.written_list(self, terms: [Term], enough: Size) -> Text {
       if @is_long_group(piece) and @form(piece) is :group(inner) {
         text.push('{')
         item_start = text.size
-        outer.push(replace(edit list, Unwritten(inner)))
+        outer.push(replace(edit list, OpenList(inner)))
       } else {
         is_at_end = text.size == item_start or list.rest.is_empty()
         if is_at_end and syntax.blanks.has(@written(piece)[0]) { text.add(`\`) }
@@ -305,7 +305,7 @@ fn Pieces.written_list(self, terms: [Term], enough: Size) -> Text {
     } else if not list.items.is_empty() {
       text.push(',')
       item_start = text.size
-      list = Unwritten(list.items)
+      list = OpenList(list.items)
     } else {
       list = outer.pop() else break
       text.push('}')

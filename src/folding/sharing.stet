@@ -1,13 +1,13 @@
 // Joins terms into one, so that what several of them begin or end with is written once.
 
-import ./cutting
 import ./ends { End }
 import ./pieces { Piece, Pieces, Term }
 import ./runs
+import ./stems
 
 // Deeper than this, names are listed without sharing. That bounds the stack and the time that a
 // long chain like a, a-a, a-a-a takes, and nobody could read such an expression anyway.
-const deepest = 64
+const deepest_sharing = 64
 
 // What's left of a term once its shared pieces are set aside. It's borrowed, since copying or
 // shifting a long term at each depth would multiply the work by it.
@@ -33,14 +33,14 @@ pub fn join(edit pieces: Pieces, terms: [Term]) -> Term {
 }
 
 fn join_from(edit pieces: Pieces, rests: [Rest], first: End, depth: Int) -> Term {
-  require 0 <= depth <= deepest
-  decreases 3 * (deepest - depth) + 2
+  require 0 <= depth <= deepest_sharing
+  decreases 3 * (deepest_sharing - depth) + 2
   proved require not rests.is_empty() and are_known(pieces, rests)
   claim pieces.count() >= (old pieces).count() and pieces.has(result)
   claim never panics except ["deep recursion"]
   claim terminates
 
-  if depth == deepest { return pieces.group(rests.map(rest => copy rest)) }
+  if depth == deepest_sharing { return pieces.group(rests.map(rest => copy rest)) }
 
   var terms = share(edit pieces, rests, first, depth), has_opened = false
   while terms.size > 1 {
@@ -64,12 +64,12 @@ fn join_from(edit pieces: Pieces, rests: [Rest], first: End, depth: Int) -> Term
     }
 
     // Cutting a word or a number makes it harder to read, so it comes last.
-    if cutting.cut_ranges(edit pieces, edit terms) {
+    if stems.cut_ranges(edit pieces, edit terms) {
       terms = share(edit pieces, borrowed(terms), :back, depth)
     }
 
     for end in [first, first.opposite()] {
-      if cutting.cut_stems(edit pieces, edit terms, end) {
+      if stems.cut_stems(edit pieces, edit terms, end) {
         terms = share(edit pieces, borrowed(terms), end, depth)
       }
     }
@@ -104,8 +104,8 @@ fn with_groups_opened(pieces: Pieces, terms: [Term]) -> List<Term> {
 
 // Merges the terms that have the same piece at this end.
 fn share(edit pieces: Pieces, terms: [Rest], end: End, depth: Int) -> List<Term> {
-  require 0 <= depth < deepest
-  decreases 3 * (deepest - depth) + 1
+  require 0 <= depth < deepest_sharing
+  decreases 3 * (deepest_sharing - depth) + 1
   proved require not terms.is_empty() and are_known(pieces, terms)
   claim pieces.count() >= (old pieces).count() and pieces.has_all(result)
   claim not result.is_empty()
@@ -133,8 +133,8 @@ fn share(edit pieces: Pieces, terms: [Rest], end: End, depth: Int) -> List<Term>
 }
 
 fn merge(edit pieces: Pieces, take cluster: List<Rest>, end: End, depth: Int) -> Term {
-  require 0 <= depth < deepest
-  decreases 3 * (deepest - depth)
+  require 0 <= depth < deepest_sharing
+  decreases 3 * (deepest_sharing - depth)
   proved require not cluster.is_empty() and are_known(pieces, cluster)
   claim pieces.count() >= (old pieces).count() and pieces.has(result)
   claim never panics except ["deep recursion"]

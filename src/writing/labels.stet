@@ -54,12 +54,12 @@ pub fn any_of(take parts: List<Label>) -> Label {
   Frozen.of(Tree { size: Amount(min(size, plenty)), is_list: true, parts })
 }
 
-type Unwritten = label(Label) | mark(Char)
+type Pending = label(Label) | mark(Char)
 
 // A list's labels can nest as deeply as it's long, so this doesn't recurse.
 pub fn written(label: Label, edit budget: Budget) -> Text {
   budget.spend(label.size)
-  var text = "", item_start = 0, stack: List<Unwritten> = [:label(label)]
+  var text = "", item_start = 0, stack: List<Pending> = [:label(label)]
   while stack.pop() is some(next) {
     budget.spend(1)
     match next {

@@ -3,14 +3,14 @@
 // The state becomes a graph whose edges are whole fields, so that words stay whole and runs of
 // numbers become ranges. Each name is one route through the graph, and so it's spelled once.
 
-import ../automata/states { Edge, State, States, deepest }
+import ../automata/states { Edge, State, States, deepest_recursion }
 import ../folding/checking
 import ../syntax/letters { Letters }
 import ../syntax/syntax
+import ./factoring { Boundary, KnownParts, Part, most_words }
 import ./labels { Label }
-import ./numbers
+import ./number_labels
 import ./routes { Stop, Ways }
-import ./splitting { Cut, Part, Splits, most_words }
 
 // The state has at least two names.
 pub fn expression_for(edit sets: States, state: State) -> Text {
@@ -37,14 +37,14 @@ type Graph {
   letters: Letters,
   seen: Set<Size>,
   stops: List<Stop> = [],
-  splits: Splits = Map(),
-  numbers: numbers.Writer = numbers.Writer(),
+  known_parts: KnownParts = Map(),
+  numbers: number_labels.Writer = number_labels.Writer(),
   labels: Map<Size, Label> = Map(),
 }
 
 // Also adds the stops that the ways lead to.
 fn Graph.ways_from(edit self, edit sets: States, state: State) -> Ways {
-  max_depth deepest
+  max_depth deepest_recursion
 
   var ways = Ways()
   if state.is_end {
@@ -69,12 +69,12 @@ fn Graph.steps_from(edit self, edit sets: States, state: State) -> List<(Label, 
   numerals = @fields_at(edit sets, state, :after_number)
   words = @words_at(edit sets, state)
   others = state.edges.filter(
-    edge => (numerals.is_empty() or not Cut.after_number.passes(edge))
+    edge => (numerals.is_empty() or not Boundary.after_number.passes(edge))
       and (words.is_empty() or not @letters.has(edge.char))
   )
 
   var steps = List<(Label, State)>()
-  for product in numbers.products_of(numerals) {
+  for product in number_labels.products_of(numerals) {
     steps.push((@numbers.label_for(edit sets, product.heads), product.rest))
   }
 
@@ -91,20 +91,20 @@ fn Graph.words_at(edit self, edit sets: States, state: State) -> List<Part> {
   if parts.sum(part => i128(part.heads.count)) > most_words { [] } else { parts }
 }
 
-// Splits the names that begin with this kind of field. Returns no parts if a field's characters are
-// mixed with others, as in a hexadecimal number, since each way to mix them would be spelled out.
-fn Graph.fields_at(edit self, edit sets: States, state: State, cut: Cut) -> List<Part> {
-  inside = state.edges.filter(edge => cut.passes(edge))
-  outside = Set.of(state.edges.filter(edge => not cut.passes(edge)).map(edge => edge.to.id))
+// Factors the names that begin with this kind of field. Returns no parts if a field's characters
+// are mixed with others, as in a hexadecimal number, since that would spell out every mixture.
+fn Graph.fields_at(edit self, edit sets: States, state: State, boundary: Boundary) -> List<Part> {
+  inside = state.edges.filter(edge => boundary.passes(edge))
+  outside = Set.of(state.edges.filter(edge => not boundary.passes(edge)).map(edge => edge.to.id))
   if inside.is_empty() { return [] }
   for edge in inside {
     if not outside.has(edge.to.id) { continue }
     sets.budget.spend(edge.to.edges.size)
-    if edge.to.edges.any(next => cut.passes(next)) { return [] }
+    if edge.to.edges.any(next => boundary.passes(next)) { return [] }
   }
 
   fields = sets.make(false, inside)
-  splitting.split(edit sets, fields, cut, edit @splits)
+  factoring.parts_of(edit sets, fields, boundary, edit @known_parts)
 }
 
 fn by_character(edit sets: States, edges: [Edge]) -> List<Part> {

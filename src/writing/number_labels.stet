@@ -2,21 +2,23 @@
 // or are too wide for a range, it's written as products of heads and tails.
 
 import ../automata/budget { Budget }
-import ../automata/states { State, States, deepest }
+import ../automata/states { State, States, deepest_recursion }
 import ../syntax/range { max_digits }
+import ./factoring { KnownParts, Part }
 import ./labels { Label }
-import ./numerals { Finder, Numerals, Run }
-import ./splitting { Part, Splits }
+import ./spacing { Finder, NumberSet, Run }
 
 // Cutting a number makes it harder to read, so products need to have this many times fewer items.
 const least_saving = 4
 
-pub type Writer { finder: Finder, splits: Splits, labels: Map<List<Size>, Label> }
+pub type Writer { finder: Finder, known_parts: KnownParts, labels: Map<List<Size>, Label> }
 
-pub fn Writer.new() -> Writer { Writer { finder: Finder(), splits: Map(), labels: Map() } }
+pub fn Writer.new() -> Writer {
+  Writer { finder: Finder(), known_parts: Map(), labels: Map() }
+}
 
-// Numerals, and what can follow any of them.
-pub data Product { heads: Numerals, rest: State }
+// Some numerals, and what can follow any of them.
+pub data Product { heads: NumberSet, rest: State }
 
 // Gathers the parts that differ only in their width.
 pub fn products_of(parts: [Part]) -> List<Product> {
@@ -27,7 +29,7 @@ pub fn products_of(parts: [Part]) -> List<Product> {
 }
 
 pub fn Writer.label_for(edit self, edit sets: States, numerals: [State]) -> Label {
-  max_depth deepest
+  max_depth deepest_recursion
 
   sets.budget.spend(numerals.size)
   key = numerals.map(state => state.id)
@@ -63,7 +65,9 @@ fn Writer.new_label_for(edit self, edit sets: States, numerals: [State]) -> Labe
   products = products_of(
     numerals
       .filter(state => state.height > tail_size)
-      .flat_map(state => splitting.split(edit sets, state, :before_last(tail_size), edit @splits))
+      .flat_map(
+        state => factoring.parts_of(edit sets, state, :before_last(tail_size), edit @known_parts)
+      )
   )
 
   if found is some(runs) {
@@ -92,7 +96,7 @@ fn items_of(runs: [Run]) -> Int {
 }
 
 // Returns the digits that all the numerals begin with, short of the last, and what's left of them.
-fn common_start(numerals: [State], edit budget: Budget) -> (Text, Numerals) {
+fn common_start(numerals: [State], edit budget: Budget) -> (Text, NumberSet) {
   var start = "", rest = copy numerals
   while rest.first() is some(first) and first.height > 1 and first.edges is [only] {
     budget.spend(5 + rest.size)
@@ -139,7 +143,7 @@ fn Writer.best_tail_size(edit self, inner: [State], edit budget: Budget) -> Size
 }
 
 // Returns how many items it takes to list the runs of each set, or none if that's over `most`.
-fn Writer.items_in(edit self, sets: [Numerals], most: Int, edit budget: Budget) -> Int? {
+fn Writer.items_in(edit self, sets: [NumberSet], most: Int, edit budget: Budget) -> Int? {
   proved require 0 <= most <= 1 << 62
   claim if succeeds and result is some(items) { 0 <= items <= most }
 

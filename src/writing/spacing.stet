@@ -1,12 +1,13 @@
-// Finds the runs in a set of numerals, without listing them.
+// Finds the evenly spaced runs in a state's numerals, without listing them. For names that are
+// listed, src/folding/runs.stet does that.
 
 import ../automata/budget { Budget }
 import ../automata/progression { Progression }
-import ../automata/states { Edge, State, deepest }
+import ../automata/states { Edge, State, deepest_recursion }
 import ../syntax/range { Number, Range, Style, max_digits }
 
 // A state of numerals for each width that there is, from the narrowest up.
-pub type Numerals = List<State>
+pub type NumberSet = List<State>
 
 // `width` is that of the first numeral. If that has no leading zero, later ones may be wider.
 pub type Run { values: Progression, width: Size }
@@ -63,7 +64,7 @@ fn Finder.add_runs(
   edit runs: List<Run>,
   edit budget: Budget,
 ) -> Bool {
-  max_depth deepest
+  max_depth deepest_recursion
 
   budget.spend(3)
   if state.count != 2 and @progression_of(state, edit budget) is some(values) {
@@ -107,7 +108,7 @@ fn raised_by(edge: Edge, base: Number) -> Number? {
 
 // Returns the state's values, if they're evenly spaced.
 fn Finder.progression_of(edit self, state: State, edit budget: Budget) -> Progression? {
-  max_depth deepest
+  max_depth deepest_recursion
 
   if state.is_end { return Progression.of(0) }
   if @progressions.get(state.id) is some(known) { return known }
