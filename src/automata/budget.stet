@@ -1,5 +1,5 @@
 // Limits the work of one combination. It counts steps and not time, so that the same inputs are
-// always refused or always answered.
+// always refused or always answered. costs.stet says how many each kind of work takes.
 
 pub type Budget { pub readonly steps: Size }
 pub data TooMuchWork {}

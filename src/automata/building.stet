@@ -2,6 +2,7 @@
 
 import ../syntax/range { Range, max_digits }
 import ../syntax/syntax { Token }
+import ./costs
 import ./progression { Progression }
 import ./states { Edge, State, States, deepest_recursion }
 
@@ -94,7 +95,7 @@ fn after_digits(
   if unit == 0 { return endings }
   if built.get((values, scale)) is some(state) { return state }
 
-  states.budget.spend(120)
+  states.budget.spend(costs.digit_place)
   var edges = List<Edge>()
   for digit in 0..10 {
     start = digit * unit

@@ -2,6 +2,7 @@
 // the state that follows each. Equal sets are one state, so a grid takes few however large it is.
 
 import ./budget { Budget }
+import ./costs
 import ./operation { Operation }
 
 // Working on a state can recurse once for each character of a name, and is refused beyond this.
@@ -39,12 +40,12 @@ pub fn States.new(budget: Budget) -> States { States { budget, known: Map(), com
 
 // Returns the one state that has these edges, which have to be in order.
 pub fn States.make(edit self, is_end: Bool, take edges: List<Edge>) -> State {
-  @budget.spend(3 + edges.size)
+  @budget.spend(costs.state_lookup + edges.size)
   edges.retain(edge => edge.to.count > 0)
   key = (is_end, edges.map(edge => (edge.char, edge.to.id)))
   if @known.get(key) is some(state) { return state }
 
-  @budget.spend(65 + 11 * edges.size)
+  @budget.spend(costs.new_state + costs.new_edge * edges.size)
   var count: Amount = Int(is_end), escaped_size: Amount = 0, height: Amount = 0
   for edge in edges {
     size = if edge.char is '{' | '}' | ',' | '\\' { 2 } else { edge.char.utf8_size() }
@@ -96,7 +97,7 @@ pub fn States.combine(edit self, operation: Operation, a: State, b: State) -> St
 
   if @combined.get((operation, a.id, b.id)) is some(state) { return state }
 
-  @budget.spend(24 + a.edges.size + b.edges.size)
+  @budget.spend(costs.combined_pair + a.edges.size + b.edges.size)
   var edges = List<Edge>(), left = a.edges[..], right = b.edges[..]
   while not left.is_empty() or not right.is_empty() {
     if right.is_empty() or (not left.is_empty() and left[0].char < right[0].char) {

@@ -1,5 +1,6 @@
 // Factors a set of names into products, each of some heads and what can follow them all.
 
+import ../automata/costs
 import ../automata/states { Edge, State, States, deepest_recursion }
 import ../syntax/letters { Letters }
 
@@ -34,7 +35,7 @@ pub fn parts_of(
   max_depth deepest_recursion
 
   if known.get((boundary, state.id)) is some(parts) {
-    sets.budget.spend(3 * parts.size)
+    sets.budget.spend(costs.copied_part * parts.size)
     return parts
   }
 
@@ -53,7 +54,7 @@ pub fn parts_of(
     }
   }
 
-  sets.budget.spend(30 + 6 * drafts.size)
+  sets.budget.spend(costs.factored_state + costs.new_part * drafts.size)
   parts =
     drafts.map((_, draft) => Part { heads: sets.make(draft.is_end, draft.edges), rest: draft.rest })
   known[(boundary, state.id)] = parts

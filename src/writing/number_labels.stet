@@ -2,6 +2,7 @@
 // or are too wide for a range, it's written as products of heads and tails.
 
 import ../automata/budget { Budget }
+import ../automata/costs
 import ../automata/states { State, States, deepest_recursion }
 import ../syntax/range { max_digits }
 import ./factoring { KnownParts, Part }
@@ -35,7 +36,7 @@ pub fn Writer.label_for(edit self, edit sets: States, numerals: [State]) -> Labe
   key = numerals.map(state => state.id)
   if @labels.get(key) is some(label) { return label }
 
-  sets.budget.spend(80 + numerals.size)
+  sets.budget.spend(costs.number_label + numerals.size)
   label = @new_label_for(edit sets, numerals)
   @labels[key] = label
   label
@@ -99,7 +100,7 @@ fn items_of(runs: [Run]) -> Int {
 fn common_start(numerals: [State], edit budget: Budget) -> (Text, NumberSet) {
   var start = "", rest = copy numerals
   while rest.first() is some(first) and first.height > 1 and first.edges is [only] {
-    budget.spend(5 + rest.size)
+    budget.spend(costs.common_digit + rest.size)
     later = rest.filter_map(state => if state.edges is [edge] and edge.char == only.char {
       some(edge.to)
     } else {

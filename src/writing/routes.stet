@@ -4,6 +4,7 @@
 // labels, so the stops that repeat the least go first.
 
 import ../automata/budget { Budget }
+import ../automata/costs
 import ../automata/states { Amount, plenty }
 import ./labels { Label }
 
@@ -23,7 +24,7 @@ pub fn shortened(take start: Ways, take stops: List<Stop>, edit budget: Budget) 
   while not stops.is_empty() {
     decreases budget.steps
 
-    budget.spend(10 * stops.size)
+    budget.spend(costs.stop_in_round * stops.size)
     arrivals = arrivals_at(start, stops, edit budget)
     var removed = Map<Size, Ways>(), kept = List<Stop>()
     for stop in take stops {
@@ -65,7 +66,7 @@ fn arrivals_at(start: Ways, stops: [Stop], edit budget: Budget) -> Map<Size, Tra
   for to, label in start { arrivals.get_or_insert(to, Traffic {}).add(label) }
 
   for stop in stops {
-    budget.spend(2 * stop.ways.size)
+    budget.spend(costs.way_in_round * stop.ways.size)
     for to, label in stop.ways { arrivals.get_or_insert(to, Traffic {}).add(label) }
   }
 
@@ -84,7 +85,7 @@ fn bypassing(removed: Map<Size, Ways>, take ways: Ways, edit budget: Budget) -> 
   var direct = Ways()
   for to, label in ways {
     if removed.get(to) is some(onward) {
-      budget.spend(40 * onward.size)
+      budget.spend(costs.bypass * onward.size)
       for next, rest in onward { add_way(edit direct, next, labels.product(label, rest)) }
     } else {
       add_way(edit direct, to, label)

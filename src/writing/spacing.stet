@@ -2,6 +2,7 @@
 // listed, src/folding/runs.stet does that.
 
 import ../automata/budget { Budget }
+import ../automata/costs
 import ../automata/progression { Progression }
 import ../automata/states { Edge, State, deepest_recursion }
 import ../syntax/range { Number, Range, Style, max_digits }
@@ -66,7 +67,7 @@ fn Finder.add_runs(
 ) -> Bool {
   max_depth deepest_recursion
 
-  budget.spend(3)
+  budget.spend(costs.run_search_visit)
   if state.count != 2 and @progression_of(state, edit budget) is some(values) {
     add_run(edit runs, Run { values: values.shifted(base) else return false, width })
     return runs.size <= most
@@ -113,7 +114,7 @@ fn Finder.progression_of(edit self, state: State, edit budget: Budget) -> Progre
   if state.is_end { return Progression.of(0) }
   if @progressions.get(state.id) is some(known) { return known }
 
-  budget.spend(25 + state.edges.size)
+  budget.spend(costs.spacing_check + state.edges.size)
   var values: Progression? = none
   for at, edge in state.edges {
     later = match (@progression_of(edge.to, edit budget), raised_by(edge, 0)) {

@@ -3,6 +3,7 @@
 // The state becomes a graph whose edges are whole fields, so that words stay whole and runs of
 // numbers become ranges. Each name is one route through the graph, and so it's spelled once.
 
+import ../automata/costs
 import ../automata/states { Edge, State, States, deepest_recursion }
 import ../folding/checking
 import ../syntax/letters { Letters }
@@ -52,10 +53,10 @@ fn Graph.ways_from(edit self, edit sets: States, state: State) -> Ways {
   }
 
   for (label, next) in @steps_from(edit sets, state) {
-    sets.budget.spend(25)
+    sets.budget.spend(costs.new_way)
     routes.add_way(edit ways, next.id, label)
     if @seen.add(next.id) {
-      sets.budget.spend(70)
+      sets.budget.spend(costs.new_stop)
       onward = @ways_from(edit sets, next)
       @stops.push(Stop { id: next.id, ways: onward })
     }
@@ -118,8 +119,8 @@ fn by_character(edit sets: States, edges: [Edge]) -> List<Part> {
 fn Graph.folded(edit self, edit sets: States, heads: State) -> Label {
   if @labels.get(heads.id) is some(label) { return label }
 
-  // Longer words can nest more deeply, and each level goes over their bytes again.
-  sets.budget.spend(250 * heads.count + i128(heads.escaped_size) * (4 + heads.height / 8))
+  for_bytes = i128(heads.escaped_size) * costs.folded_byte(heads.height)
+  sets.budget.spend(costs.folded_word * heads.count + for_bytes)
   label = match states.names_of(heads, edit sets.budget) {
     [name] if labels.is_lone_blank(name) => labels.of(name)
     names => labels.of(checking.fold_set(names, @letters))
