@@ -94,7 +94,10 @@ fn by_states(operation: Operation, first: Operand, second: Operand) -> Answer {
   a = building.state_of(edit sets, first.tokens)
   b = building.state_of(edit sets, second.tokens)
   answer = sets.combine(operation, a, b)
-  if answer.count > most_listed { return :written(writing.expression_for(edit sets, answer)) }
+  if answer.count > most_listed {
+    inputs = [first.expression, second.expression]
+    return :written(writing.expression_for(edit sets, answer, inputs))
+  }
 
   names = states.names_of(answer, edit sets.budget)
   if weight_of(names) > most_weight { fail TooMuchWork {} }

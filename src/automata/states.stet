@@ -59,20 +59,18 @@ pub fn States.make(edit self, is_end: Bool, take edges: List<Edge>) -> State {
   state
 }
 
-pub type Checkpoint { budget: Budget, states: Size }
+// Returns the work's result, or none if it fails. Then its steps are refunded and its states are
+// freed, so it mustn't keep any. That's as if it had worked on a copy, without the cost of one.
+pub fn States.attempt<T, E>(edit self, work: fn(edit States) -> T fails E) -> T? {
+  (budget, count) = (@budget, @known.size)
+  done = work(edit self) catch _ {
+    @budget = budget
+    @known.retain((_, state) => state.id < count)
+    @combined.clear()
+    return none
+  }
 
-pub fn States.checkpoint(self) -> Checkpoint { Checkpoint { budget: @budget, states: @known.size } }
-
-// Frees the states that were made since then, which mustn't be used again, and refunds the steps.
-pub fn States.rewind(edit self, checkpoint: Checkpoint) {
-  @budget = checkpoint.budget
-  @known.retain((_, state) => state.id < checkpoint.states)
-  @combined.clear()
-}
-
-// Says whether any of the states has an edge with such a character.
-pub fn States.has_char(self, is_wanted: fn(Char) -> Bool) -> Bool {
-  @known.any((_, state) => state.edges.any(edge => is_wanted(edge.char)))
+  done
 }
 
 pub fn States.no_names(edit self) -> State { @make(false, []) }

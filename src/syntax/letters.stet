@@ -3,12 +3,18 @@
 import unicode
 
 // Outside ASCII, the `usual` letters are everything but punctuation. That keeps an accent with its
-// letter, and the parts of an emoji together. The `wide` ones include that punctuation too.
+// letter, and the parts of an emoji together. The `wide` ones include that punctuation too. They're
+// only for the second try at a large answer, in src/writing/writing.stet.
 pub type Letters = usual | wide
 
 pub fn Letters.has(self, char: Char) -> Bool {
   if Int(char) < 128 { return char is 'a'..='z' | 'A'..='Z' }
   self is :wide or not is_punctuation(char)
+}
+
+// Says whether the text has punctuation outside ASCII, which is all that the wide letters add.
+pub fn has_wide_punctuation(text: Str) -> Bool {
+  text.chars.any(char => Int(char) >= 128 and is_punctuation(char))
 }
 
 fn is_punctuation(char: Char) -> Bool {

@@ -13,15 +13,15 @@ import ./labels { Label }
 import ./number_labels
 import ./routes { Stop, Ways }
 
-// The state has at least two names.
-pub fn expression_for(edit sets: States, state: State) -> Text {
-  checkpoint = sets.checkpoint()
-  text_for(edit sets, state, :usual) catch error {
-    // Where words contain their own separator, it can be less work not to stop at it.
-    if not sets.has_char(char => Letters.wide.has(char) != Letters.usual.has(char)) { fail error }
-    sets.rewind(checkpoint)
-    text_for(edit sets, state, :wide)
-  }
+// The state has at least two names, which came from these expressions.
+//
+// Where words contain their own separator, it can be less work not to stop at it. So an answer
+// that's too much work is tried again with wide letters, if its names could have any.
+pub fn expression_for(edit sets: States, state: State, inputs: [Str]) -> Text {
+  if not inputs.any(letters.has_wide_punctuation) { return text_for(edit sets, state, :usual) }
+
+  sets.attempt((edit trial) => text_for(edit trial, state, :usual))
+    else text_for(edit sets, state, :wide)
 }
 
 fn text_for(edit sets: States, state: State, letters: Letters) -> Text {

@@ -13,7 +13,7 @@ fn written(operation: Operation, a: Text, b: Text) -> Text {
   first = building.state_of(edit sets, syntax.tokenize(a))
   second = building.state_of(edit sets, syntax.tokenize(b))
   answer = sets.combine(operation, first, second)
-  expression_for(edit sets, answer)
+  expression_for(edit sets, answer, [a, b])
 }
 
 fn rewritten(expression: Text) -> Text { written(:union, expression, "") }
@@ -39,10 +39,14 @@ test "so it is with wide letters, after a first try has been undone" (drawn: Dra
   state = building.state_of(edit sets, syntax.tokenize(drawn.written()))
   if state.count < 2 { return }
 
-  (checkpoint, steps) = (sets.checkpoint(), sets.budget.steps)
-  _ = text_for(edit sets, state, :usual)
-  sets.rewind(checkpoint)
-  expect sets.budget.steps == steps
+  steps = sets.budget.steps
+  var first_text = ""
+  first_try = sets.attempt((edit trial) => {
+    first_text = text_for(edit trial, state, :usual)
+    trial.budget.spend(steps)
+  })
+
+  expect not first_text.is_empty() and first_try is none and sets.budget.steps == steps
   expect model.names_in(text_for(edit sets, state, :wide)).sorted()
     == Set.of(model.names_in(drawn.written())).keys().sorted()
 }
@@ -140,7 +144,7 @@ test "the rules hold for grids inside numbers" (a: Runs, tails: Runs, b: Runs, z
 fn steps_to_rewrite(expression: Text) -> Int {
   var sets = States(Budget(1_000_000_000))
   state = building.state_of(edit sets, syntax.tokenize(expression))
-  _ = expression_for(edit sets, state)
+  _ = expression_for(edit sets, state, [expression])
   1_000_000_000 - sets.budget.steps
 }
 
