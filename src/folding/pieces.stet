@@ -3,6 +3,7 @@
 
 import unicode
 import ../syntax/letters { Letters }
+import ../syntax/output { Output }
 import ../syntax/range { Number, Range, max_digits }
 import ../syntax/syntax
 
@@ -285,34 +286,30 @@ fn Pieces.written_list(self, terms: [Term], enough: Size) -> Text {
   claim never panics
   claim terminates
 
-  var text = "", item_start = 0, list = OpenList(terms), outer = List<OpenList>()
-  while text.size < enough {
-    decreases enough - text.size
+  var output = Output(), list = OpenList(terms), outer = List<OpenList>()
+  while output.text.size < enough {
+    decreases enough - output.text.size
     invariant @has(list.rest) and @has_all(list.items)
     invariant every each in outer { @has(each.rest) and @has_all(each.items) }
 
     if list.rest is [piece, ..] {
       list.rest = list.rest[1..]
       if @is_long_group(piece) and @form(piece) is :group(inner) {
-        text.push('{')
-        item_start = text.size
+        output.add_mark('{')
         outer.push(replace(edit list, OpenList(inner)))
       } else {
-        is_at_end = text.size == item_start or list.rest.is_empty()
-        if is_at_end and syntax.blanks.has(@written(piece)[0]) { text.add(`\`) }
-        text.add(@written(piece))
+        output.add_part(@written(piece), list.rest.is_empty())
       }
     } else if not list.items.is_empty() {
-      text.push(',')
-      item_start = text.size
+      output.add_mark(',')
       list = OpenList(list.items)
     } else {
       list = outer.pop() else break
-      text.push('}')
+      output.add_mark('}')
     }
   }
 
-  text
+  output.into_text()
 }
 
 // Returns the size of the written term, in a type that no term can overflow.

@@ -39,7 +39,9 @@ fn plainly_written(pieces: Pieces, term: [Piece]) -> Text {
     else => copy pieces.written(piece)
   })
 
-  syntax.escape_ends(parts.join(""))
+  var item = parts.join("")
+  if item.size > 1 and item.ends_with(" ") { item = item[..item.size - 1] + `\ ` }
+  if item.starts_with(" ") { `\` + item } else { item }
 }
 
 test "groups of any length have their full text and size, and are ordered by it" (

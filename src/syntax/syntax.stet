@@ -59,18 +59,31 @@ pub fn escape(name: Str) -> Text {
   escape_ends(escape_special(name))
 }
 
-// Keeps the blanks at an item's ends, which have no backslash yet, as part of its names. Only the
-// outermost need one, since the others are then in the middle.
+// Keeps the blanks at a whole item's ends, which have no backslash yet, as part of its names.
 pub fn escape_ends(take item: Text) -> Text {
   claim result == with_ends_escaped(old item)
   claim never panics
 
-  if item.size > 1 and blanks.has(item[item.size - 1]) { item.insert(item.size - 1, `\`) }
-  if item.size > 0 and blanks.has(item[0]) { item.insert(0, `\`) }
+  escape_blanks(edit item, 0, true, true)
   item
 }
 
-fn escape_special(name: Str) -> Text {
+// Every blank that needs a backslash gets it here. That's one that's an item's first or last byte,
+// since any others are then in the middle. The text from `start` on is part of an item.
+pub fn escape_blanks(edit text: Text, start: Size, starts_item: Bool, ends_item: Bool) {
+  claim if start == 0 and starts_item and ends_item { text == with_ends_escaped(old text) }
+  claim text.size >= old text.size
+  claim never panics
+
+  if start >= text.size { return }
+  last = text.size - 1
+  last_is_first = starts_item and last == start
+  if ends_item and not last_is_first and blanks.has(text[last]) { text.insert(last, `\`) }
+  if starts_item and blanks.has(text[start]) { text.insert(start, `\`) }
+}
+
+// Leaves blanks alone, for text whose place in an item isn't known yet.
+pub fn escape_special(name: Str) -> Text {
   claim result.size == name.size + name.bytes.count(byte => byte is '{' | '}' | ',' | '\\')
   claim result == with_special_escaped(name)
   claim never panics

@@ -3,24 +3,37 @@
 
 import ../automata/budget { Budget }
 import ../automata/states { Amount, plenty }
+import ../folding/checking
+import ../syntax/letters { Letters }
+import ../syntax/output { Output }
 import ../syntax/syntax
 
 pub type Label = Frozen<Tree>
 
-// A list has commas outside any braces, so it needs braces before anything is put beside it.
-pub type Tree { pub readonly size: Amount, is_list: Bool, text: Text = "", parts: List<Label> = [] }
-
-// The expression is well formed. Here an empty one stands for the empty name, and a lone blank for
-// itself, since it's not yet known whether that needs a backslash.
-pub fn of(take expression: Text) -> Label {
-  Frozen.of(Tree {
-    size: min(expression.size, plenty),
-    is_list: is_list(expression),
-    text: expression,
-  })
+pub type Tree {
+  pub readonly size: Amount,
+  // A list has commas outside any braces, so it needs braces before anything is put beside it.
+  is_list: Bool = false,
+  // The text is one name's, and its blanks only get their backslashes once its place is known.
+  is_name: Bool = false,
+  text: Text = "",
+  parts: List<Label> = [],
 }
 
-pub fn is_lone_blank(text: Str) -> Bool { text.size == 1 and syntax.blanks.has(text[0]) }
+pub fn of_name(name: Str) -> Label {
+  text = syntax.escape_special(name)
+  Frozen.of(Tree { size: min(text.size, plenty), is_name: true, text })
+}
+
+// The names are sorted and distinct, and there's at least one.
+pub fn of_names(names: [Str], letters: Letters) -> Label {
+  if names is [name] { of_name(name) } else { of_expression(checking.fold_set(names, letters)) }
+}
+
+// The expression is well formed.
+pub fn of_expression(take text: Text) -> Label {
+  Frozen.of(Tree { size: min(text.size, plenty), is_list: is_list(text), text })
+}
 
 fn is_list(expression: Str) -> Bool {
   var depth = 0, is_escaped = false
@@ -44,7 +57,7 @@ pub fn product(a: Label, b: Label) -> Label {
   if a.size == 0 { return b }
   if b.size == 0 { return a }
   size = a.size + b.size + 2 * (Int(a.is_list) + Int(b.is_list))
-  Frozen.of(Tree { size: min(size, plenty), is_list: false, parts: [a, b] })
+  Frozen.of(Tree { size: min(size, plenty), parts: [a, b] })
 }
 
 // Returns a label for the names of all these, which have none in common.
@@ -54,23 +67,20 @@ pub fn any_of(take parts: List<Label>) -> Label {
   Frozen.of(Tree { size: Amount(min(size, plenty)), is_list: true, parts })
 }
 
-type Pending = label(Label) | mark(Char)
+type Pending = label(Label) | mark(Ascii)
 
 // A list's labels can nest as deeply as it's long, so this doesn't recurse.
 pub fn written(label: Label, edit budget: Budget) -> Text {
   budget.spend(label.size)
-  var text = "", item_start = 0, stack: List<Pending> = [:label(label)]
+  var output = Output(), stack: List<Pending> = [:label(label)]
   while stack.pop() is some(next) {
     budget.spend(1)
     match next {
-      :mark(char) => {
-        text.push_char(char)
-        if char != '}' { item_start = text.size }
-      }
+      :mark(mark) => output.add_mark(mark)
+      :label(tree) if tree.is_name =>
+        output.add_part(tree.text, stack.last() is none | some(:mark(',' | '}')))
       :label(tree) => {
-        is_item_end = stack.last() is none | some(:mark(',' | '}'))
-        if is_lone_blank(tree.text) and (text.size == item_start or is_item_end) { text.add(`\`) }
-        text.add(tree.text)
+        output.add_finished(tree.text)
         for at, part in reverse tree.parts {
           if part.is_list and not tree.is_list {
             stack.extend([:mark('}'), :label(part), :mark('{')])
@@ -84,5 +94,5 @@ pub fn written(label: Label, edit budget: Budget) -> Text {
     }
   }
 
-  text
+  output.into_text()
 }

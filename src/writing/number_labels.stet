@@ -49,7 +49,7 @@ fn Writer.new_label_for(edit self, edit sets: States, numerals: [State]) -> Labe
   if narrow < numerals.size {
     (start, rest) = common_start(numerals, edit sets.budget)
     if not start.is_empty() {
-      return labels.product(labels.of(start), @label_for(edit sets, rest))
+      return labels.product(labels.of_name(start), @label_for(edit sets, rest))
     }
 
     if narrow > 0 {
@@ -88,7 +88,9 @@ fn Writer.new_label_for(edit self, edit sets: States, numerals: [State]) -> Labe
   labels.any_of(alternatives)
 }
 
-fn listed(runs: [Run]) -> Label { labels.of(runs.map(run => run.written()).join(",")) }
+fn listed(runs: [Run]) -> Label {
+  labels.of_expression(runs.map(run => run.written()).join(","))
+}
 
 fn items_of(runs: [Run]) -> Int {
   claim 0 <= result <= 3 * runs.size

@@ -5,7 +5,6 @@
 
 import ../automata/costs
 import ../automata/states { Edge, State, States, deepest_recursion }
-import ../folding/checking
 import ../syntax/letters { Letters }
 import ../syntax/syntax
 import ./factoring { Boundary, KnownParts, Part, most_words }
@@ -49,7 +48,7 @@ fn Graph.ways_from(edit self, edit sets: States, state: State) -> Ways {
 
   var ways = Ways()
   if state.is_end {
-    routes.add_way(edit ways, sets.empty_name().id, labels.of(""))
+    routes.add_way(edit ways, sets.empty_name().id, labels.of_name(""))
   }
 
   for (label, next) in @steps_from(edit sets, state) {
@@ -121,11 +120,7 @@ fn Graph.folded(edit self, edit sets: States, heads: State) -> Label {
 
   for_bytes = i128(heads.escaped_size) * costs.folded_byte(heads.height)
   sets.budget.spend(costs.folded_word * heads.count + for_bytes)
-  label = match states.names_of(heads, edit sets.budget) {
-    [name] if labels.is_lone_blank(name) => labels.of(name)
-    names => labels.of(checking.fold_set(names, @letters))
-  }
-
+  label = labels.of_names(states.names_of(heads, edit sets.budget), @letters)
   @labels[heads.id] = label
   label
 }
