@@ -1,6 +1,7 @@
 // Sets of names, as the states of an automaton. A state says which characters can come next, and
 // the state that follows each. Equal sets are one state, so a grid takes few however large it is.
 
+import ../syntax/syntax
 import ./budget { Budget }
 import ./costs
 import ./operation { Operation }
@@ -48,7 +49,7 @@ pub fn States.make(edit self, is_end: Bool, take edges: List<Edge>) -> State {
   @budget.spend(costs.new_state + costs.new_edge * edges.size)
   var count: Amount = Int(is_end), escaped_size: Amount = 0, height: Amount = 0
   for edge in edges {
-    size = if edge.char is '{' | '}' | ',' | '\\' { 2 } else { edge.char.utf8_size() }
+    size = syntax.escaped_char_size(edge.char)
     count = min(count + edge.to.count, plenty)
     escaped_size = min(escaped_size + size * edge.to.count + edge.to.escaped_size, plenty)
     height = min(max(height, edge.to.height + 1), plenty)

@@ -1,4 +1,5 @@
 // Finds runs of numbers or letters, such as 01, 02, 03 or sda, sdb, sdc, and writes them as ranges.
+// For names that are too many to list, src/writing/spacing.stet finds them.
 
 import ../syntax/range { Number, Range, Step, Style }
 import ./pieces { Pieces, Term }
@@ -148,6 +149,6 @@ fn leading_run(values: [Number], style: Style) -> Range? {
     size += 1
   }
 
-  is_pattern = if step == 1 { size >= 3 } else { size >= 4 and style is not :letter }
-  if is_pattern { Range { first, last: values[size - 1], step, style } } else { none }
+  run = Range { first, last: values[size - 1], step, style }
+  if run.is_pattern() { run } else { none }
 }

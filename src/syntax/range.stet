@@ -148,6 +148,11 @@ pub fn Style.written(self, value: Number) -> Text {
   written
 }
 
+// Says whether an answer may write these values as a range. Fewer only happen to line up.
+pub fn Range.is_pattern(self) -> Bool {
+  if @step == 1 { @size() >= 3 } else { @size() >= 4 and @style is not :letter }
+}
+
 // Writes the range with its braces. It reads back with the same values, unless it's padded and one
 // of its ends is wider than the padding.
 pub fn Range.written(self) -> Text {

@@ -57,3 +57,8 @@ test "a range is written as it was read" {
   text = each("1..4", "01..16", "10..0..5", "-03..003", "a..f")
   expect Range.parse(text).written() == `{` + text + `}`
 }
+
+test "a pattern is three values in a row, or four numbers with a larger step" {
+  expect ["1..3", "a..c", "10..40..10"].all(text => Range.parse(text).is_pattern())
+  expect not ["1..2", "a..b", "10..30..10", "a..z..2"].any(text => Range.parse(text).is_pattern())
+}

@@ -101,6 +101,13 @@ pub fn escape_special(name: Str) -> Text {
   escaped.into_text() else panic("a backslash only goes before an ASCII character")
 }
 
+// How many bytes `escape_special` writes for a character.
+pub fn escaped_char_size(char: Char) -> Int {
+  claim 1 <= result <= 4
+
+  if Int(char) < 128 and special.has(u8(Int(char))) { 2 } else { char.utf8_size() }
+}
+
 // Returns the expression that spells out each name, with commas between them.
 pub fn plain_list(names: [Str]) -> Text {
   claim result.size == plain_list_size(names)

@@ -14,6 +14,12 @@ test "a backslash makes any character plain text" {
   expect tokenize(`\` + character) == [:open, :text(character), :close]
 }
 
+test "a character's escaped size is the size of what's written for it" {
+  for char in `{},\ a.é東`.chars {
+    expect escaped_char_size(char) == escape_special("{char}").size
+  }
+}
+
 test "two dots beside a comma are text, as in a shell" {
   expect tokenize("1..3,7") == [:open, :text("1..3"), :comma, :text("7"), :close]
 }

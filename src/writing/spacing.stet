@@ -5,7 +5,7 @@ import ../automata/budget { Budget }
 import ../automata/costs
 import ../automata/progression { Progression }
 import ../automata/states { Edge, State, deepest_recursion }
-import ../syntax/range { Number, Range, Style, max_digits }
+import ../syntax/range { Number, Range, max_digits }
 
 // A state of numerals for each width that there is, from the narrowest up.
 pub type NumberSet = List<State>
@@ -15,21 +15,19 @@ pub type Run { values: Progression, width: Size }
 
 fn Run.is_padded(self) -> Bool { @width > 1 and "{@values.low}".size < @width }
 
-// As in a folded list, a few values that only happen to line up aren't a range.
-fn Run.is_pattern(self) -> Bool {
-  @values.size() >= if @values.step == 1 { 3 } else { 4 }
+fn Run.range(self) -> Range {
+  Range { first: @values.low, last: @values.high, step: @values.step, style: :digits(@width) }
 }
 
 // How many items it takes in a list.
 pub fn Run.items(self) -> Int {
-  if @is_pattern() { 1 } else { @values.size() }
+  if @range().is_pattern() { 1 } else { @values.size() }
 }
 
 pub fn Run.written(self) -> Text {
-  style = Style.digits(@width)
-  range = Range { first: @values.low, last: @values.high, step: @values.step, style }
-  if @is_pattern() { return range.written() }
-  List.filled_by(range.size(), index => style.written(range.value(index))).join(",")
+  range = @range()
+  if range.is_pattern() { return range.written() }
+  List.filled_by(range.size(), index => range.style.written(range.value(index))).join(",")
 }
 
 fn Run.joined(self, later: Run) -> Run? {
@@ -89,7 +87,7 @@ fn add_run(edit runs: List<Run>, run: Run) {
   }
 
   // Values that only lined up by chance give their last one to a run that carries on from it.
-  if not last.is_pattern() and last.values.without_last() is some(earlier) {
+  if not last.range().is_pattern() and last.values.without_last() is some(earlier) {
     high = last.values.high
     width = max(last.width, "{high}".size)
     if (Run { values: Progression.of(high), width }).joined(run) is some(joined) {
