@@ -6,6 +6,7 @@
 import ../syntax/letters { Letters }
 import ../syntax/syntax
 import ./extras
+import ./fields
 import ./grids
 import ./pieces { Piece, Pieces, Term }
 import ./sharing
@@ -20,7 +21,10 @@ pub fn compact_expression(names: [Str], letters: Letters = :usual) -> Text {
   var pieces = Pieces(letters)
   folded = if extras.find(names, letters) is some(at) {
     // It's kept apart even where merging would be shorter, since that would hide it.
-    parts = [fold_names(edit pieces, names[..at] + names[at + 1..]), pieces.term_of(names[at])]
+    parts = [
+      fold_names(edit pieces, names[..at] + names[at + 1..]),
+      fields.term_of(edit pieces, names[at]),
+    ]
     sharing.join(edit pieces, parts)
   } else {
     fold_names(edit pieces, names)
@@ -73,7 +77,7 @@ fn rows_of(edit pieces: Pieces, names: [Str]) -> List<Term> {
 
   var rows = List<Term>()
   rows.reserve(names.size)
-  for name in names { rows.push(pieces.term_of(name)) }
+  for name in names { rows.push(fields.term_of(edit pieces, name)) }
   rows
 }
 

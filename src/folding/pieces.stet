@@ -1,11 +1,11 @@
 // The parts that a folded expression is built from. Each is stored once, under its written form, so
 // that two pieces can be compared by their ids.
 
-import unicode
 import ../syntax/letters { Letters }
 import ../syntax/output { Output }
 import ../syntax/range { Number, Range, max_digits }
 import ../syntax/syntax
+import ./fields
 
 pub type Piece = Size
 
@@ -33,7 +33,7 @@ const longest_copied = 100
 // No Text can be longer.
 const longest_text = 1 << 56
 
-pub type Pieces { letters: Letters, entries: Map<Text, Entry> }
+pub type Pieces { pub readonly letters: Letters, entries: Map<Text, Entry> }
   claim every entry in @entries.entry_list() {
     entry.key.size > 0 and entry.value.first < @entries.size
   }
@@ -59,45 +59,6 @@ spec fn all_below(terms: [Term], count: Int) -> Bool {
 
 pub fn Pieces.new(letters: Letters = :usual) -> Pieces { Pieces { letters, entries: Map() } }
 
-const digits = ascii_set("0123456789")
-
-// Cuts a name into its words, numbers and marks.
-pub fn Pieces.term_of(edit self, name: Str) -> Term {
-  claim @count() >= (old self).count() and @has(result)
-  claim name.is_empty() or not result.is_empty()
-  claim never panics
-  claim terminates
-
-  var term = Term(), rest = name
-  while not rest.is_empty() {
-    decreases rest.size
-
-    size = @field_size(rest)
-    field = rest[..size]
-    term.push(
-      if syntax.special.has(field[0]) { @field(syntax.escape(field)) } else { @field(field) }
-    )
-    rest = rest[size..]
-  }
-
-  term
-}
-
-fn Pieces.field_size(self, name: Str) -> Size {
-  require not name.is_empty()
-  claim result > 0 and name.bytes.is_boundary(result)
-
-  if name[0].is_digit() { return name.skip(0, digits) }
-  word = @leading_word(name)
-  if word.is_empty() { name.first_chars(1).size } else { word.size }
-}
-
-fn Pieces.leading_word(self, text: Str) -> Str {
-  from text
-
-  unicode.split_prefix_where(text, char => @letters.has(char)).0
-}
-
 // Returns the piece for one word, number or mark.
 pub fn Pieces.field(edit self, written: Str) -> Piece {
   proved require not written.is_empty()
@@ -107,7 +68,7 @@ pub fn Pieces.field(edit self, written: Str) -> Piece {
   if @entries.position(written) is some(piece) { return piece }
   form: Form = if written[0].is_digit() {
     :number(if written.size <= max_digits { number_value(written) } else { none })
-  } else if @leading_word(written).is_empty() {
+  } else if @letters.leading_word(written).is_empty() {
     :mark
   } else {
     :word
@@ -176,7 +137,10 @@ fn Pieces.spelled_out(edit self, term: [Piece]) -> List<Term>? {
     ]
     [piece]
       if @form(piece) is :range(range) and range.size() == 3 and @size(term) == `{1..3}`.size =>
-        List.filled_by(3, index => @term_of(range.style.written(range.value(index))))
+        List.filled_by(
+          3,
+          index => fields.term_of(edit self, range.style.written(range.value(index))),
+        )
     else => none
   }
 }

@@ -2,6 +2,7 @@
 // For names that are too many to list, src/writing/spacing.stet finds them.
 
 import ../syntax/range { Number, Range, Step, Style }
+import ./fields
 import ./pieces { Pieces, Term }
 
 // Replaces each run among the terms that are a single number or word.
@@ -105,7 +106,7 @@ fn Series.terms(self, edit pieces: Pieces, total: Size) -> List<Term> {
     decreases rest.size
 
     if leading_run(rest, @style) is some(run) and @is_worth_a_range(run, total) {
-      stem = pieces.term_of(@stem)
+      stem = fields.term_of(edit pieces, @stem)
       terms.push(stem + [pieces.range(run)])
       rest = rest[run.size()..]
     } else {

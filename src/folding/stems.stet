@@ -3,6 +3,7 @@
 
 import ../syntax/range { Range }
 import ./ends { End }
+import ./fields
 import ./pieces { Piece, Pieces, Term }
 
 // Shorter stems, in bytes, are mostly shared by chance, as in `{stag,test}ing` or `100{07,42}`.
@@ -47,7 +48,7 @@ pub fn cut_stems(edit pieces: Pieces, edit terms: List<Term>, end: End) -> Bool 
 
       field = member.field
       cut = if end is :front { common } else { field.size - common }
-      parts = pieces.term_of(field[..cut]) + pieces.term_of(field[cut..])
+      parts = fields.term_of(edit pieces, field[..cut]) + fields.term_of(edit pieces, field[cut..])
       terms[member.at] = end.replace_piece(terms[member.at], parts)
     }
   }

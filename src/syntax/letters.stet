@@ -12,6 +12,13 @@ pub fn Letters.has(self, char: Char) -> Bool {
   self is :wide or not is_punctuation(char)
 }
 
+// Returns the letters that the text begins with.
+pub fn Letters.leading_word(self, text: Str) -> Str {
+  from text
+
+  unicode.split_prefix_where(text, char => @has(char)).0
+}
+
 // Says whether the text has punctuation outside ASCII, which is all that the wide letters add.
 pub fn has_wide_punctuation(text: Str) -> Bool {
   text.chars.any(char => Int(char) >= 128 and is_punctuation(char))
