@@ -1,7 +1,9 @@
+import ./printing
+
 fn spaced(name: Str) -> Text {
   var pieces = Pieces()
   term = term_of(edit pieces, name)
-  term.map(piece => pieces.written(piece)).join(" ")
+  term.map(piece => pieces.text(piece)).join(" ")
 }
 
 test "a name is cut into words, numbers and marks" {
@@ -14,5 +16,5 @@ test "a name is cut into words, numbers and marks" {
 test "a name's pieces spell the escaped name" (name: Text) {
   var pieces = Pieces()
   term = term_of(edit pieces, name)
-  expect pieces.expression(term) == syntax.escape(name)
+  expect printing.expression(pieces, term) == syntax.escape(name)
 }

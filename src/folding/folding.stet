@@ -8,7 +8,9 @@ import ../syntax/syntax
 import ./extras
 import ./fields
 import ./grids
+import ./groups
 import ./pieces { Piece, Pieces, Term }
+import ./printing
 import ./sharing
 import ./strays
 
@@ -30,12 +32,12 @@ pub fn compact_expression(names: [Str], letters: Letters = :usual) -> Text {
     fold_names(edit pieces, names)
   }
 
-  expression = pieces.expression(folded)
+  expression = printing.expression(pieces, folded)
   if expression.size <= syntax.plain_list(names).size { return expression }
 
   // The braces cost more than they save, so the names are just listed, in a group's order.
-  listed = pieces.group(rows_of(edit pieces, names))
-  pieces.expression(listed)
+  listed = groups.of(edit pieces, rows_of(edit pieces, names))
+  printing.expression(pieces, listed)
 }
 
 // A quicker search, which finds shared text and runs, but no grids beyond those.
@@ -45,7 +47,7 @@ pub fn shared_expression(names: [Str]) -> Text {
   var pieces = Pieces()
   rows = rows_of(edit pieces, names)
   joined = sharing.join(edit pieces, rows)
-  pieces.expression(joined)
+  printing.expression(pieces, joined)
 }
 
 fn fold_names(edit pieces: Pieces, names: [Str]) -> Term {

@@ -30,13 +30,20 @@ pub fn gather(edit pieces: Pieces, take terms: List<Term>) -> List<Term> {
       continue
     }
 
-    written = pieces.written(piece)
-    last = written[written.size - 1]
     match pieces.form(piece) {
-      :number(some(value)) =>
-        numerals.push(Numeral { value, width: written.size, is_padded: range.is_padded(written) })
-      :word if last.is_letter() =>
-        letters_by_stem.get_or_insert(written[..written.size - 1], []).push(last)
+      :number(some(value)) => {
+        digits = pieces.text(piece)
+        numerals.push(Numeral { value, width: digits.size, is_padded: range.is_padded(digits) })
+      }
+      :word => {
+        word = pieces.text(piece)
+        last = word[word.size - 1]
+        if last.is_letter() {
+          letters_by_stem.get_or_insert(word[..word.size - 1], []).push(last)
+        } else {
+          gathered.push(term)
+        }
+      }
       else => gathered.push(term)
     }
   }

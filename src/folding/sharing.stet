@@ -1,6 +1,7 @@
 // Joins terms into one, so that what several of them begin or end with is written once.
 
 import ./ends { End }
+import ./groups
 import ./pieces { Piece, Pieces, Term }
 import ./runs
 import ./stems
@@ -40,7 +41,7 @@ fn join_from(edit pieces: Pieces, rests: [Rest], first: End, depth: Int) -> Term
   claim never panics except ["deep recursion"]
   claim terminates
 
-  if depth == deepest_sharing { return pieces.group(rests.map(rest => copy rest)) }
+  if depth == deepest_sharing { return groups.of(edit pieces, rests.map(rest => copy rest)) }
 
   var terms = share(edit pieces, rests, first, depth), has_opened = false
   while terms.size > 1 {
@@ -77,7 +78,7 @@ fn join_from(edit pieces: Pieces, rests: [Rest], first: End, depth: Int) -> Term
     if terms.size >= count { break }
   }
 
-  pieces.group(terms)
+  groups.of(edit pieces, terms)
 }
 
 // Most lists have nothing more to share, and this is quicker than copying them to find that out.

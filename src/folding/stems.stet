@@ -31,7 +31,7 @@ pub fn cut_stems(edit pieces: Pieces, edit terms: List<Term>, end: End) -> Bool 
 
     piece = end.piece_of(term) else continue
     stem = stem_of(pieces, piece, end) else continue
-    clusters.get_or_insert(stem, []).push(Member { at, field: pieces.written(piece) })
+    clusters.get_or_insert(stem, []).push(Member { at, field: pieces.text(piece) })
   }
 
   clusters.retain((_, members) => members.size > 1)
@@ -72,6 +72,7 @@ spec fn keeps_ends(before: [Term], after: [Term]) -> Bool {
 // Returns the least that another field has to share with this one, in whole characters.
 fn stem_of(pieces: Pieces, piece: Piece, end: End) -> Str? {
   proved require piece < pieces.count()
+  claim result is none or not pieces.is_long_group(piece)
 
   shortest = match pieces.form(piece) {
     :word => shortest_word_stem
@@ -79,7 +80,7 @@ fn stem_of(pieces: Pieces, piece: Piece, end: End) -> Str? {
     :mark | :range(_) | :group(_) => return none
   }
 
-  field = pieces.written(piece)
+  field = pieces.text(piece)
   for size in shortest..=field.size {
     start = if end is :front { 0 } else { field.size - size }
     if field.slice(start, start + size) is some(stem) { return stem }

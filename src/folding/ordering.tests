@@ -1,8 +1,11 @@
+import ./fields
+import ./groups
+
 test "a group lists its numbers by value, and then its other fields" {
   var pieces = Pieces()
   terms = ["b", "10", "a10", "9", "a9", "", "09"].map(name => fields.term_of(edit pieces, name))
-  group = pieces.group(terms)
-  expect pieces.expression(group) == ",09,9,10,a9,a10,b"
+  group = groups.of(edit pieces, terms)
+  expect printing.expression(pieces, group) == ",09,9,10,a9,a10,b"
 }
 
 // Each level is a group of its names and the level before, which has some text on either side.
@@ -17,7 +20,7 @@ fn spelled(blanks: Blanks) -> Text {
 fn plainly_written(pieces: Pieces, term: [Piece]) -> Text {
   parts = term.map(piece => match pieces.form(piece) {
     :group(terms) => `{` + terms.map(inner => plainly_written(pieces, inner)).join(",") + `}`
-    else => copy pieces.written(piece)
+    else => copy pieces.text(piece)
   })
 
   var item = parts.join("")
@@ -28,21 +31,24 @@ fn plainly_written(pieces: Pieces, term: [Piece]) -> Text {
 test "groups of any length have their full text and size, and are ordered by it" (
   levels: List<Level>,
 ) {
-  var pieces = Pieces(), inner = Term(), groups = List<Piece>()
+  var pieces = Pieces(), inner = Term(), earlier = List<Piece>()
   for level in levels {
     around = fields.term_of(edit pieces, spelled(level.before))
       + inner
       + fields.term_of(edit pieces, spelled(level.after))
-    inner =
-      pieces.group(level.names.map(name => fields.term_of(edit pieces, spelled(name))) + [around])
+    inner = groups.of(
+      edit pieces,
+      level.names.map(name => fields.term_of(edit pieces, spelled(name))) + [around],
+    )
     if pieces.lone_group(inner) is none { continue }
 
     text = plainly_written(pieces, inner)
-    expect `{` + pieces.expression(inner) + `}` == text and pieces.size(inner) == text.size
-    for other in groups {
-      expect pieces.is_written_before(inner[0], other) == (text < plainly_written(pieces, [other]))
+    expect `{` + printing.expression(pieces, inner) + `}` == text
+      and pieces.size(inner) == text.size
+    for other in earlier {
+      expect is_written_before(pieces, inner[0], other) == (text < plainly_written(pieces, [other]))
     }
 
-    groups.push(inner[0])
+    earlier.push(inner[0])
   }
 }
