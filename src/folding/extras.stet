@@ -1,4 +1,5 @@
-// Finds the one name that keeps the others from being a complete grid.
+// Finds the one name that keeps the others from being a complete grid. If several stick out, or the
+// others aren't one grid, it finds nothing, and they're left to the guesses of strays.stet.
 //
 // Cut after its first field, a grid is each of some heads followed by each of some tails, whatever
 // its words are made of. So each mark that could end that field is tried.

@@ -1,7 +1,13 @@
-// Searches for a short expression for a set of names.
+// Searches for a short expression for a set of names. checking.stet checks what it proposes.
 //
-// Names that differ only in their numbers are a family. Each family is folded into grids, and then
-// the families are joined by the text that they share.
+// Names that differ only in their numbers are a family. Each family is folded into grids
+// (grids.stet), and then the families are joined by the text that they share (sharing.stet).
+//
+// A name that sticks out of a grid would break it up, so two searches look for such names:
+// - extras.stet goes first. It's exact, but only finds a single name beside one complete grid. That
+//   name is always kept apart.
+// - strays.stet guesses at any others, by how rare their values are. They're only kept apart where
+//   that's shorter. It's asked about all the names together, and about each family alone.
 
 import ../syntax/letters { Letters }
 import ../syntax/syntax
@@ -60,7 +66,8 @@ fn fold_names(edit pieces: Pieces, names: [Str]) -> Term {
   split = strays.split_off(pieces, rows)
   var folded = fold_rows(edit pieces, rows)
 
-  // A grid with words in its columns spans several families, none of which can see its strays.
+  // A grid with words in its columns spans several families, none of which can see its strays. So
+  // they're split off here, as well as in `grids.fold_family`.
   if take split is some(parts) {
     halves = [
       fold_rows(edit pieces, take parts.regulars),

@@ -25,6 +25,8 @@ pub fn fold_family(edit pieces: Pieces, rows: [Term]) -> Term {
   // Scattered names form small grids by chance, and are often shorter as a plain tree.
   var candidates = [sharing.join(edit pieces, grids), sharing.join(edit pieces, rows)].list()
 
+  // `fold_names` has judged these rows among all the names, but there a rare family's rows all look
+  // like strays. Judged alone, it can have a grid and strays of its own.
   if strays.split_off(pieces, rows) is some(split) {
     grids_apart = grids_of(edit pieces, split.regulars) + grids_of(edit pieces, split.strays)
     candidates.push(sharing.join(edit pieces, grids_apart))

@@ -1,8 +1,22 @@
-// Picks out the few names that stick out from the rest. Left in, one such as rack2-node17 would
-// take all of rack 2 out of `rack{1..4}-node{01..16}` with it.
+// Guesses which few names stick out from the rest. Left in, rack2-node17 and rack3-node40 would
+// take both their racks out of `rack{1..4}-node{01..16}` with them.
+//
+// A single name beside one complete grid has already been found, exactly, by extras.stet. This is
+// for several strays, for a grid with holes, and for a grid among other names. It can be wrong, so
+// its callers also fold the rows unsplit, and keep whichever is shorter.
 
 import ./columns
 import ./pieces { Piece, Pieces, Term }
+
+// The usual rarity is the one that this percentage of the rows don't exceed.
+const usual_percentile = 75
+
+// A row is clearly a stray if it's over this many times as rare as usual.
+const clear_stray_factor = 2.0
+
+// Each of a grid's values is in two rows or more. So a stray that has one too makes the other
+// values of its column this rare at most.
+const rarest_beside_a_stray = 1.5
 
 pub data Split { regulars: List<Term>, strays: List<Term> }
 
@@ -10,7 +24,7 @@ pub spec fn is_part_of(part: [Term], rows: [Term]) -> Bool {
   part.size > 0 and every row in part { rows.has(row) }
 }
 
-// A stray is rarer than three quarters of the rows are. Returns none if there isn't one.
+// A stray is rarer than usual. Returns none if there isn't one.
 pub fn split_off(pieces: Pieces, rows: [Term]) -> Split? {
   proved require not rows.is_empty() and pieces.has_all(rows)
   claim if result is some(split) {
@@ -21,12 +35,12 @@ pub fn split_off(pieces: Pieces, rows: [Term]) -> Split? {
   claim terminates
 
   rarities = rarities_of(pieces, rows)
-  usual = rarities.sorted()[(rows.size - 1) * 3 / 4]
+  usual = rarities.sorted()[(rows.size - 1) * usual_percentile / 100]
 
-  // In a small grid, or one of two rows, no name can be over twice as rare as usual. But one extra
-  // name only makes the grid's own names 1.5 times as rare at most, so it still stands out.
-  has_clear_strays = rarities.any(rarity => rarity > 2.0 * usual)
-  limit = if has_clear_strays { 2.0 * usual } else { max(usual, 1.5) }
+  // In a small grid, or one of two rows, no stray is clear. It's still rarer than the grid's rows.
+  clear_limit = clear_stray_factor * usual
+  has_clear_strays = rarities.any(rarity => rarity > clear_limit)
+  limit = if has_clear_strays { clear_limit } else { max(usual, rarest_beside_a_stray) }
   regulars = rarities.count(rarity => rarity <= limit)
   if not 0 < regulars < rows.size { return none }
 
