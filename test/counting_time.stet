@@ -3,37 +3,30 @@
 // is reading the expression, and multiplying numbers that are as long as the answer.
 
 import braces
-import unix { Process }
+import ./usage
 
-data TooSlow { case: Text, micros: Int, unavoidable_micros: Int }
+data TooSlow { case: Text, time: Duration, unavoidable: Duration }
 
 // Counting takes up to 5 times as long. Work that grew with the square would take 20 to 80 times.
 const allowed_multiple = 15
 const widest = `{1..999999999999999999}`
 
-fn cpu_micros() -> Int {
-  :ok(user, system, _) = Process.resource_usage() else panic("a process can see its own time")
-  user + system
-}
-
-fn check(case: Str, expression: Str) {
-  start = cpu_micros()
+fn check_time(case: Str, expression: Str) {
+  start = usage.so_far().cpu
   total = braces.count(expression)
-  counted = cpu_micros()
+  counted = usage.so_far().cpu
   if braces.expand(expression).next() is none or total.mul(total).is_zero() {
     panic("every case has names")
   }
 
-  (micros, unavoidable_micros) = (counted - start, cpu_micros() - counted)
-  if micros > allowed_multiple * unavoidable_micros {
-    fail TooSlow { case, micros, unavoidable_micros }
-  }
+  (time, unavoidable) = (counted - start, usage.so_far().cpu - counted)
+  if time > unavoidable * allowed_multiple { fail TooSlow { case, time, unavoidable } }
 }
 
 // Wraps a long product in the same layer, again and again, for a megabyte.
 fn check_layers(left: Str, right: Str) {
   layers = 1_000_000 / (left.size + right.size)
-  check("{left} … {right}", left.repeat(layers) + widest.repeat(5_000) + right.repeat(layers))
+  check_time("{left} … {right}", left.repeat(layers) + widest.repeat(5_000) + right.repeat(layers))
 }
 
 // A layer multiplies the count or adds to it, from either side, inside a group or outside one.

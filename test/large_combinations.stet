@@ -20,6 +20,12 @@ fn word(edit rng: Rng, alphabet: Str, size: Size) -> Text {
 
 fn group(values: [Text]) -> Text { "\{{values.join(",")}\}" }
 
+fn grid_of(fields: [List<Text>], separator: Str) -> Text { fields.map(group).join(separator) }
+
+fn drawn_names(edit rng: Rng, fields: [List<Text>], separator: Str, count: Size) -> List<Text> {
+  List.filled_by(count, _ => fields.map(words => words[rng.below(words.size)]).join(separator))
+}
+
 fn look_up() {
   ones = "1".repeat(249) + "x"
   check(
@@ -89,8 +95,8 @@ fn combine_grids() {
   var rng = random.new(2)
   for alphabet in ["abcdefghijklmnopqrstuvwxyz", "abcdefghijklmnopqrstuvwxyz0123456789"] {
     fields = List.filled_by(8, _ => List.filled_by(100, _ => word(edit rng, alphabet, 11)))
-    holes = List.filled_by(1000, _ => fields.map(words => words[rng.below(100)]).join("-"))
-    check_holes("words of {alphabet}", fields.map(group).join("-"), holes)
+    holes = drawn_names(edit rng, fields, "-", 1000)
+    check_holes("words of {alphabet}", grid_of(fields, "-"), holes)
   }
 
   largest = 987_654_321_987_654_321
@@ -108,13 +114,8 @@ fn combine_grids_of_ids() {
   var rng = random.new(5)
   fields = List.filled_by(8, _ => distinct_words(edit rng, "0123456789abcdef", 6))
   for mark in ["·", "–", "・"] {
-    grid = fields.map(group).join(mark)
-    holes = List.filled_by(1000, _ => fields.map(ids => ids[rng.below(100)]).join(mark))
-    check("ids joined by {mark}, less 1,000", () => {
-      rest = braces.difference(grid, holes.join(","))
-      has_count(rest, 9_999_999_999_999_000) and not holes[..20].any(hole => braces.has(rest, hole))
-    })
-
+    (grid, holes) = (grid_of(fields, mark), drawn_names(edit rng, fields, mark, 1000))
+    check_holes("ids joined by {mark}", grid, holes)
     check("ids joined by {mark}, less one", () => braces.difference(grid, holes[0]).size < 20_000)
     check("ids joined by {mark}, alone", () => {
       same = braces.union(grid, "")
@@ -130,9 +131,9 @@ fn combine_words_that_contain_their_separator() {
     List.filled_by(1 + rng.below(3), _ => word(edit rng, "abcdefghij", 1)).join("·")
   }))
 
-  holes = List.filled_by(100, _ => fields.map(words => words[rng.below(60)]).join("·"))
+  holes = drawn_names(edit rng, fields, "·", 100)
   check("words that contain their separator", () => {
-    not is_refused(fields.map(group).join("·"), holes.join(","))
+    not is_refused(grid_of(fields, "·"), holes.join(","))
   })
 }
 

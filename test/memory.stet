@@ -2,7 +2,7 @@
 // script of its own, since a process only knows the highest that its memory has ever been.
 
 import braces
-import unix { Process }
+import ./usage
 
 data WrongAnswer { expression: Text }
 data TooMuchMemory { expression: Text, bytes: Int }
@@ -11,14 +11,9 @@ data TooMuchMemory { expression: Text, bytes: Int }
 const allowed_growth = 2_000_000
 const total = 10_000_000
 
-fn peak_memory() -> Int {
-  :ok(_, _, bytes) = Process.resource_usage() else panic("a process can see its own memory")
-  bytes
-}
-
 fn main() {
   digit = `{0,1,{2,{3,4}},{5..8},9}`
-  before = peak_memory()
+  before = usage.so_far().peak_bytes
   for expression in [`n{1..10000000}`, `n{0..9999}-{000..999}`, digit.repeat(7)[..]] {
     var listed = 0
     for _ in braces.expand(expression) { listed += 1 }
@@ -26,7 +21,7 @@ fn main() {
       fail WrongAnswer { expression }
     }
 
-    bytes = peak_memory() - before
+    bytes = usage.so_far().peak_bytes - before
     if bytes > allowed_growth { fail TooMuchMemory { expression, bytes } }
   }
 }

@@ -76,7 +76,7 @@ fn drawn_names(edit rng: Rng, fields: [Field], separator: Str, count: Size) -> L
   List.filled_by(count, _ => fields.map(field => field.drawn_value(edit rng)).join(separator))
 }
 
-fn check(a: Str, b: Str, samples: [Text]) {
+fn check_combinations(a: Str, b: Str, samples: [Text]) {
   either = braces.union(a, b)
   both = braces.intersection(a, b)
   (only_a, only_b) = (braces.difference(a, b), braces.difference(b, a))
@@ -107,7 +107,7 @@ fn main() {
     samples = listed
       + drawn_names(edit rng, second, separator, 20)
       + drawn_names(edit rng, first, separator, 10)
-    check(a.join(separator), b.join(separator), samples)
-    check(a.join(separator), listed.join(","), samples)
+    check_combinations(a.join(separator), b.join(separator), samples)
+    check_combinations(a.join(separator), listed.join(","), samples)
   }
 }
