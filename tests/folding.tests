@@ -1,3 +1,6 @@
+// The rules that every fold keeps, whatever its names. shapes.tests and grids.tests say what it
+// looks like.
+
 import braces { fold }
 import random
 import ../src/folding/folding
@@ -135,19 +138,6 @@ test "the rules hold for a grid with holes and extras" (toggled: List<[Coordinat
   expect_rules_hold(names.keys())
 }
 
-type Axis = List<u8> where 1 <= it.size <= 5
-type Axes = List<Axis> where 1 <= it.size <= 4
-
-test "a complete grid is folded field by field" (axes: Axes) {
-  fields = axes.map(axis => axis.map(number => "-node{number}"))
-  var names: List<Text> = [""]
-  for field in fields {
-    names = names.flat_map(start => field.map(ending => start + ending))
-  }
-
-  expect fold(names) == fields.map(field => fold(field)).join("")
-}
-
 type Few = Int where 0 <= it <= 12
 
 test "the rules hold for a grid inside a number" (
@@ -164,59 +154,4 @@ test "the rules hold for a grid inside a number" (
   }
 
   expect_rules_hold(names)
-}
-
-table Label | written: Str {
-  db        | "db"
-  web       | "web"
-  webmail   | "webmail"
-  mail      | "mail"
-  a         | "a"
-  b         | "b"
-  c         | "c"
-  one       | "1"
-  two       | "2"
-  padded    | "02"
-  web1      | "web1"
-  web2      | "web2"
-  us        | "us"
-  us_east   | "us-east"
-  eu_east   | "eu-east"
-}
-
-type Column = List<Label> where 1 <= it.size <= 5
-type Columns = List<Column> where 1 <= it.size <= 4
-
-test "a complete grid of any labels is no longer than the product of its columns" (
-  columns: Columns,
-) {
-  sets = columns.map(column => Set.of(column.map(label => label.written)).keys())
-  product =
-    sets.map(set => if set.size == 1 { "{set[0]}" } else { `{` + set.join(",") + `}` }).join(".")
-  expect fold(model.names_in(product)).size <= product.size
-}
-
-data Field { is_words: Bool, values: Axis }
-type Fields = List<Field> where 2 <= it.size <= 3
-
-// The extra name has a new value in one field, and the grid's first value in the others.
-test "an extra name costs a complete grid no more than listing it" (fields: Fields) {
-  words = ["api", "cache", "db", "mail", "web"]
-  columns = fields.map(field => field.values.map(value => {
-    if field.is_words { "{words[value % 5]}" } else { value.zero_pad(3) }
-  }))
-
-  var grid = columns[0]
-  for column in columns[1..] {
-    grid = grid.flat_map(start => column.map(value => "{start}-{value}"))
-  }
-
-  // Among three names, either of two could be the extra one.
-  if Set.of(grid).size <= 2 { return }
-
-  var extra = columns.map(column => column[0])
-  odd = each(0..fields.size)
-  extra[odd] = if fields[odd].is_words { "old" } else { "900" }
-  name = extra.join("-")
-  expect fold(grid + [name]).size <= "{fold(grid)},{name}".size
 }

@@ -1,8 +1,18 @@
-// Draws grids of any words, with any punctuation between their fields.
+// Draws complete grids, alone and with an extra name, and checks that they stay whole.
 
 import braces { difference, fold, union }
 import unicode
 import ./model
+
+// A grid has at least `fewest` fields, and each has at least that many values, which may repeat.
+type Field<Value, fewest> = List<Value> where fewest <= it.size <= 5
+type Grid<Value, fewest> = List<Field<Value, fewest>> where fewest <= it.size <= 4
+
+fn product_of(fields: [List<Text>], separator: Str) -> Text {
+  fields
+    .map(values => if values is [only] { only } else { "\{{values.join(",")}\}" })
+    .join(separator)
+}
 
 // Words contain these two, and the others mean something in an expression.
 const not_separators = `_‿{},\`
@@ -36,16 +46,14 @@ table Syllable | written: Str {
 }
 
 type Word = List<Syllable> where 1 <= it.size <= 3
-type Field = List<Word> where 2 <= it.size <= 5
-type Grid = List<Field> where 2 <= it.size <= 4
 
 fn spelled(word: Word) -> Text { word.map(syllable => syllable.written).join("") }
 
-fn written(fields: [Field], separator: Str) -> Text {
-  fields.map(field => "\{{field.map(spelled).join(",")}\}").join(separator)
+fn written(fields: [Field<Word, 2>], separator: Str) -> Text {
+  product_of(fields.map(field => field.map(spelled)), separator)
 }
 
-fn has_choices(field: Field) -> Bool { Set.of(field.map(spelled)).size > 1 }
+fn has_choices(field: Field<Word, 2>) -> Bool { Set.of(field.map(spelled)).size > 1 }
 
 fn outside_braces(expression: Str) -> Text {
   var outside = "", depth = 0
@@ -60,7 +68,10 @@ fn outside_braces(expression: Str) -> Text {
   outside
 }
 
-test "a complete grid is one product, whatever is between its fields" (grid: Grid, pick: u16) {
+test "a complete grid is one product, whatever is between its fields" (
+  grid: Grid<Word, 2>,
+  pick: u16,
+) {
   if not grid.all(has_choices) { return }
 
   separator = separators[pick % separators.size]
@@ -68,8 +79,39 @@ test "a complete grid is one product, whatever is between its fields" (grid: Gri
   expect not outside.has(',') and outside.count(separator) == grid.size - 1
 }
 
+test "a complete grid is folded field by field" (grid: Grid<u8, 1>) {
+  fields = grid.map(field => field.map(number => "-node{number}"))
+  expect fold(model.names_in(product_of(fields, ""))) == fields.map(field => fold(field)).join("")
+}
+
+table Label | written: Str {
+  db        | "db"
+  web       | "web"
+  webmail   | "webmail"
+  mail      | "mail"
+  a         | "a"
+  b         | "b"
+  c         | "c"
+  one       | "1"
+  two       | "2"
+  padded    | "02"
+  web1      | "web1"
+  web2      | "web2"
+  us        | "us"
+  us_east   | "us-east"
+  eu_east   | "eu-east"
+}
+
+test "a complete grid of any labels is no longer than the product of its fields" (
+  grid: Grid<Label, 1>,
+) {
+  fields = grid.map(field => Set.of(field.map(label => copy label.written)).keys())
+  product = product_of(fields, ".")
+  expect fold(model.names_in(product)).size <= product.size
+}
+
 test "a grid that's too large to fold is one product too, and with a hole it's a few" (
-  grid: Grid,
+  grid: Grid<Word, 2>,
   pick: u16,
 ) {
   if not grid.all(has_choices) { return }
@@ -101,7 +143,7 @@ test "a letter or an accent never does" {
 type Change = new_value(u8, Word) | more_fields(Word) | fewer_fields
 type Changes = List<Change> where 1 <= it.size <= 2
 
-fn extra_name(grid: Grid, changes: Changes, separator: Str) -> Text {
+fn extra_name(grid: Grid<Word, 2>, changes: Changes, separator: Str) -> Text {
   var values = grid.map(field => spelled(field[0]))
   for change in changes {
     match change {
@@ -114,7 +156,7 @@ fn extra_name(grid: Grid, changes: Changes, separator: Str) -> Text {
   values.join(separator)
 }
 
-test "one extra name leaves a grid whole" (grid: Grid, changes: Changes, pick: u16) {
+test "one extra name leaves a grid whole" (grid: Grid<Word, 2>, changes: Changes, pick: u16) {
   separator = separators[pick % separators.size]
   (names, extra) = (model.names_in(written(grid, separator)), extra_name(grid, changes, separator))
   if not grid.all(has_choices) or names.has(extra) { return }
@@ -126,4 +168,25 @@ test "one extra name leaves a grid whole" (grid: Grid, changes: Changes, pick: u
     product.find_last('}') else panic("it's a product"),
   )
   expect fold(names + [extra]).contains(product[first..=last])
+}
+
+// The extra name has a new value in one field, and the grid's first value in the others.
+test "an extra name costs a complete grid no more than listing it" (
+  grid: Grid<u8, 1>,
+  are_words: [Bool; 4],
+) {
+  words = ["api", "cache", "db", "mail", "web"]
+  fields = List.filled_by(grid.size, at => grid[at].map(value => {
+    if are_words[at] { "{words[value % 5]}" } else { value.zero_pad(3) }
+  }))
+
+  // Among three names, either of two could be the extra one.
+  names = model.names_in(product_of(fields, "-"))
+  if Set.of(names).size <= 2 { return }
+
+  var values = fields.map(field => field[0])
+  odd = each(0..grid.size)
+  values[odd] = if are_words[odd] { "old" } else { "900" }
+  extra = values.join("-")
+  expect fold(names + [extra]).size <= "{fold(names)},{extra}".size
 }
