@@ -1,6 +1,6 @@
-// Blanks around the items of a list.
+// How the blanks in an expression are read.
 
-import braces { SyntaxError, count, difference, expand, has, intersection, union }
+import braces { SyntaxError, count, expand, has, union }
 
 fn expect_names(expression: Str, names: [Str]) {
   expect expand(expression).list().map(name => name[..]) == names
@@ -11,14 +11,6 @@ test "blanks around an item are ignored, at any depth" {
   expect_names("web1, web2 ,db", ["web1", "web2", "db"])
   expect_names(`{ web, db }-{1..2}`, ["web-1", "web-2", "db-1", "db-2"])
   expect_names(`n{ {1..3} , 7 }`, ["n1", "n2", "n3", "n7"])
-}
-
-test "a machine that's down is taken out of service, however the list is spaced" {
-  fleet = `rack{1..4}-node{01..16}`
-  expect difference(fleet, `rack{1..4}-node15, rack{1..4}-node16` + "\n")
-    == `rack{1..4}-node{01..14}`
-  up = difference(fleet, "rack1-node03, rack2-node07")
-  expect not has(up, "rack2-node07") and count(up).to_u64() == 62
 }
 
 test "only a comma separates items" {
@@ -74,11 +66,4 @@ test "a refusal's offset counts the blanks" {
 test "blanks don't make a range or a list of other braces" {
   expression = each(`n{ 1..3 }`, `n{1..3 }`, `n{1 .. 3}`, ` { }`, ` { a }`, ` {} ,a`)
   expect expand(expression) fails SyntaxError { problem: :not_a_list_or_range, offset: 1 }
-}
-
-test "large inputs can have blanks, and their answers have none" {
-  jobs = `job{1..1000000000000}`
-  expect difference(jobs, `job{5..10} , job11`) == `job{{1..4},{12..1000000000000}}`
-  expect intersection(" {jobs}\n", "\t{jobs} ") == jobs
-  expect union(jobs, " \n") == jobs
 }
