@@ -1,10 +1,22 @@
 # braces
 
-A Stet package that folds lists of similar names into brace expressions such as
-`rack{1..4}-node{01..16}`, and counts or lists the names in such an expression without building them
-all at once. It also combines two expressions, and looks a name up in one, however many they have.
+An operator would rather read `rack{1..4}-node{01..16}` than sixty-four machine names. This Stet
+package folds a list of names into a short brace expression like that one, and expands an expression
+back into its names. It can also count an expression's names, look one up, and combine two
+expressions, even when they have too many names to list.
 
-Add it to your project with `stet add PATH/TO/THIS/FOLDER ops/braces`, and then:
+Folding is proved never to add or lose a name. That its answers are short, and that large
+combinations have the right names, is only tested. There's a
+[full list](#whats-proved-and-whats-only-tested) further down.
+
+## Getting started
+In your own Stet project, add the package:
+
+```sh
+stet add PATH/TO/THIS/FOLDER ops/braces
+```
+
+Then save this as src/main.stet, and run it with `stet run`. The comments show what it prints.
 
 ```stet
 import ops/braces
@@ -13,27 +25,27 @@ fn main() {
   Console.print(braces.fold(["web03", "db", "web01", "web02"]))  // db,web{01..03}
 
   // Backticks keep Stet from reading the braces as an interpolation.
+  Console.print(braces.expand(`web{1..3}`).list().join(" "))  // web1 web2 web3
+
   fleet = `rack{1..4}-node{01..16}`
   Console.print("{braces.count(fleet)}")  // 64
-  for name in braces.expand(fleet) { Console.print(name) }  // rack1-node01, rack1-node02, ...
 
-  up = braces.difference(fleet, `rack{1..4}-node{15,16}`)  // rack{1..4}-node{01..14}
+  up = braces.difference(fleet, `rack{1..4}-node{15,16}`)
+  Console.print(up)  // rack{1..4}-node{01..14}
   Console.print("{braces.has(up, "rack2-node15")}")  // false
-  Console.print("{braces.has("web1, web2", "web2")}")  // true
-  Console.print(braces.union(`n{1..5}`, `n{3..8}`))  // n{1..8}
-  Console.print(braces.intersection(`n{1..10}`, `n{01..10}`))  // n10
 }
 ```
 
 demo/main.stet is a longer example, which also handles a malformed expression.
 
+## The calls
 | Call | What it does |
 |-|-|
 | `fold(names)` | Returns a compact expression for exactly these names. Their order and any repeats make no difference. |
 | `expand(expression)` | Returns an iterator that builds each name as you ask for it. |
 | `count(expression)` | Returns how many names there are, as a `big.Nat`, without listing them. Check it before you collect the names of an expression that someone else wrote. |
 | `escape(name)` | Escapes a name, for use inside an expression of your own. |
-| `has(expression, name)` | Says whether `expand` would list the name, which is plain text with no escapes. It's never refused for size. |
+| `has(expression, name)` | Says whether `expand` would list the name, which is plain text with no escapes, and keeps all its blanks. It's never refused for size. |
 | `union(first, second)` | Returns an expression for the names in either. |
 | `intersection(first, second)` | Returns an expression for the names in both. |
 | `difference(first, second)` | Returns an expression for the names in the first but not the second. |
@@ -49,6 +61,8 @@ Don't put one escaped name alone between braces, since that isn't a list: `{1..3
 a range. For a whole list, `fold` is safer, and it also handles the empty name.
 
 ## Expressions
+Commas separate the items of a list, and braces hold a list or a range inside a name.
+
 | Expression | Names |
 |-|-|
 | `web,db` | web, db |
@@ -95,7 +109,25 @@ A refusal's offset counts the blanks.
 To keep a blank as an item's first or last byte, put a backslash before it. `escape`, `fold` and
 combining do that for you, as in `rack{1..4}{,\ spare}`.
 
+### Text from files and web pages
+A byte order mark (U+FEFF), which some editors put at the start of a file, isn't a blank. Neither is
+a no-break space (U+00A0), which often comes with text that's pasted from a web page. Each becomes
+part of a name, so a difference then misses that name, with no warning. A missing comma, or a
+backslash at the end of a line, does the same. Each of these was meant to leave only web3:
+
+| `web1,web2,web3` less | Answer |
+|-|-|
+| a byte order mark, and then `web1,web2` | `web{1,3}` |
+| `web1,`, a no-break space and `web2` | `web{2,3}` |
+| `web1`, a line feed and `web2` | `web{1..3}` |
+| `web1,\`, a line feed and `web2` | `web{2,3}` |
+
+So clean such text before you pass it in.
+
 ## What folding finds
+`fold` looks for shared text, runs of numbers or letters, and grids. A grid has every combination of
+the values of its fields, such as each node in each rack, and is written as one product of them.
+
 | Names | Expression |
 |-|-|
 | A grid | `{db,web}-{dev,prod}{1..3}.example.com` |
@@ -111,23 +143,23 @@ and `／`. Every other character outside ASCII is part of a word, as ü, é, 東
 
 A complete grid comes back as one product. If its words don't contain the punctuation between its
 fields, one extra name doesn't break it up, even where that would be shorter:
-`{db,s3,web}.{1..8},web.9`.
+`{db,s3,web}.{1..8},web.9`. A grid of two rows is no exception, so one with a name missing can come
+back as a smaller grid and an extra name: `{db,web}-{1..8},web-9`.
 
-The expression is short, but not always the shortest possible. A grid of a million names folds in
-about 2 seconds and 350 MB, and a million random words in about 11. Long names with many fields can
-take about 50 times their size in memory. Listing ten million names takes 0.2 seconds, and under
-1 MB.
+The expression is short, but not always the shortest possible. It's never longer than the plain
+escaped list, which is the escaped names with commas between them and no braces around them.
 
 ## Combining
-Names are compared byte for byte, however they're spelled, and the answer spells each once. Up to
-100,000 names, it's the text that `fold` gives for them. A larger answer may be written another way,
-but is never longer than the plain list:
+Names are compared byte for byte, however an expression spells them, so case and Unicode spelling
+both matter. The answer spells each name once. Up to 100,000 names, it's the text that `fold` gives
+for them. A larger answer may be written another way, but is never longer than the plain list:
 
 | First | Less | Answer |
 |-|-|-|
 | `job{1..1000000000000}` | `job{5..10}` | `job{{1..4},{11..1000000000000}}` |
 | `10.{0..255}.0.1:{1..65535}` | `10.7.0.1:22` | `10.{{{0..6},{8..255}}.0.1:{1..65535},7.0.1:{{1..21},{23..65535}}}` |
 
+A combination that's too much work is refused as too complex, and never gives part of an answer.
 Where names have up to 100 bytes, these are never refused:
 - Two expressions that each have a `count` of up to 100,000.
 - An intersection where either has a count of up to 1,000, or a difference where the first has, and
@@ -141,25 +173,16 @@ Such a grid with a hole comes back as a few products. Where the words do contain
 in `{db,db-eu}-{eu,eu-web}`, the names don't show where a field ends. That grid, like any other
 expression, may be refused or come back long, but never with wrong names.
 
-**The limit.** Inputs with few names are listed. Others become automata, whose size depends on their
-shape and not their count, and then a combination is too complex if any of these holds:
-- It takes over 250 million steps, which is up to about 5 seconds or 750 MB. Steps are counted, not
-  timed, so the same inputs are always refused or always answered. A long range with a step can
-  reach that, as in `{1..1000000000000}` less `{1..1000000000000..97}`. So can two megabytes of
-  unrelated names. If the names have punctuation outside ASCII, an answer that's too much work to
-  write gets a second try, with the same steps and that punctuation inside its words.
-- It has to follow a name for 1,000 characters or more.
-- Its answer has up to 100,000 names, and they're too large to fold: over 10 million bytes in all,
-  where each byte after a name's 100th counts as three.
+Some combinations that look harmless are refused:
+- A range with a large step can be too complex with only a million names. The union of
+  `{0..1125899906842624..1073741824}` with the empty expression is, though that range can still be
+  counted, searched and intersected with a few names.
+- So can `job{1..1000000000000}` less a megabyte of scattered job numbers.
 
-Taking one name out of a grid takes a few milliseconds, or up to a second if the answer is small
-enough to fold. Of the hostile inputs of up to a megabyte that were tried, the slowest combination
-took about 7 seconds and the largest 750 MB. `has` took up to 5 seconds and 130 MB with a name of 250
-bytes. Its time can grow with the expression's size times the name's, so limit both if they come
-from someone else.
+[Time, memory and limits](#time-memory-and-limits) says just where the line is drawn.
 
-## What's proved, checked and tested
-**Proved,** for every input:
+## What's proved, and what's only tested
+**These are proved,** for every input:
 - Expanding what `fold` returns gives exactly the names that it was passed, each once and byte for
   byte, so 7 and 07 stay apart.
 - The same set of names gives the same expression, whatever their order and repeats.
@@ -189,31 +212,54 @@ from someone else.
     to 1,000 bytes. In a difference, the one with few names comes first.
 - Every call, and each step of `expand`'s iterator, always ends and never panics.
 
-**Where the proofs stop:**
+**The proofs stop here:**
 - They suppose that there's enough memory and stack, and that Stet's own libraries keep their
-  claims. They don't limit time or memory. Only `fold`'s search, the work on automata and the
+  claims. They don't limit time or memory. Only `fold`'s search, combining large inputs and the
   multiplying of huge counts recurse, and each has a bounded depth.
 - The search for a short expression isn't proved to be right. Its proposal is **checked on every
   call**, by a check that's proved to let no wrong one through, and `fold` returns the plain list if
   it fails. So a slip in the search would give a longer answer, and never a wrong one.
 
-**Only tested:**
-- That src/meaning.stet is the syntax that's described above. The package is compared with a
+**These are only tested:**
+- src/meaning.stet defines the syntax that's described above. The package is compared with a
   separate plain expander, on every short expression and on generated ones, including the problem
   and offset of each refusal, and ranges of 18 digits.
-- That `fold` is compact: the search's proposals are right, are accepted, and have the grids, runs
+- `fold` is compact: the search's proposals are right, are accepted, and have the grids, runs
   and shared text. That includes grids with any punctuation, and with one extra name
   (tests/grids.tests).
-- That combinations which aren't small have the right names, each once. Unlike `fold`'s search,
-  their work isn't checked on every call. The automata and their writer are compared with the plain
+- Combinations that aren't small have the right names, each once. Unlike `fold`'s search,
+  their work isn't checked on every call. The code for large inputs is compared with the plain
   expander on small sets. Large answers are checked by their counts and by looking names up
   (test/random_grids.stet).
-- That an answer of up to 100,000 names is the text that `fold` gives, and that a larger one is
-  readable and no longer than the plain list.
-- That grids and the larger unions are never refused, and that the calls keep to 10 seconds and 1 GB
+- An answer of up to 100,000 names is the text that `fold` gives, and a larger one is readable and
+  no longer than the plain list.
+- Grids and the larger unions are never refused, and the calls keep to 10 seconds and 1 GB
   (test/large_combinations.stet and test/heavy_folds.stet).
-- That folded and combined expressions have no backslash before a blank in the middle of an item.
-- That escaped names can be put together with groups of your own.
-- That large inputs take little time (test/large.stet), even where the count is huge
-  (test/counting_time.stet), and that counting and listing ten million names takes under 2 MB
+- Folded and combined expressions have no backslash before a blank in the middle of an item.
+- Escaped names can be put together with groups of your own.
+- Large inputs take little time (test/large.stet), even where the count is huge
+  (test/counting_time.stet). Counting and listing ten million names takes under 2 MB
   (test/memory.stet). The memory for folding was measured by hand.
+
+## Time, memory and limits
+A grid of a million names folds in about 2 seconds and 350 MB, and a million random words in about
+11 seconds. Long names with many fields can take about 50 times their size in memory. Listing ten
+million names takes 0.2 seconds, and under 1 MB.
+
+Taking one name out of a grid takes a few milliseconds, or up to a second if the answer is small
+enough to fold. Of the hostile inputs of up to a megabyte that were tried, the slowest combination
+took about 7 seconds and the largest 750 MB. `has` took up to 5 seconds and 130 MB with a name of 250
+bytes. Its time can grow with the expression's size times the name's, so limit both if they come
+from someone else.
+
+To combine inputs with few names, the package lists them. It turns others into automata, which are
+graphs of characters whose size depends on an expression's shape and not on its count. A combination
+of those is too complex if any of these holds:
+- It takes over 250 million steps, which is up to about 5 seconds or 750 MB. Steps are counted, not
+  timed, so the same inputs are always refused or always answered. Besides the two examples above,
+  `{1..1000000000000}` less `{1..1000000000000..97}` reaches that, and so can two megabytes of
+  unrelated names. If the names have punctuation outside ASCII, an answer that's too much work to
+  write gets a second try, with the same steps and that punctuation inside its words.
+- It has to follow a name for 1,000 characters or more.
+- Its answer has up to 100,000 names, and they're too large to fold: over 10 million bytes in all,
+  where each byte after a name's 100th counts as three.

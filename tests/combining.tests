@@ -42,6 +42,7 @@ test "a stray character or comma is part of what's combined" {
   expect difference(fleet, "\u{feff}web1,web2") == `web{1,3}`
   expect difference(fleet, "web1,\u{a0}web2") == `web{2,3}`
   expect difference(fleet, "web1\nweb2") == `web{1..3}`
+  expect difference(fleet, "web1,\\\nweb2") == `web{2,3}`
   expect union("web1,web2,", "db") == `,db,web{1,2}`
 }
 
