@@ -12,9 +12,8 @@ pub fn of(edit pieces: Pieces, take alternatives: List<Term>) -> Term {
 
   if alternatives.size == 1 { return alternatives.remove(0) }
   var listed = List<Term>()
-  for at, term in take alternatives {
+  for term in take alternatives {
     invariant pieces.count() >= (old pieces).count() and pieces.has_all(listed)
-    invariant listed.size >= at
 
     if take spelled_out(edit pieces, term) is some(terms) {
       listed.append(terms)

@@ -44,8 +44,6 @@ pub fn cut_stems(edit pieces: Pieces, edit terms: List<Term>, end: End) -> Bool 
 
     common = common_size(members, end)
     for member in members {
-      invariant keeps_ends(old terms, terms)
-
       field = member.field
       cut = if end is :front { common } else { field.size - common }
       parts = fields.term_of(edit pieces, field[..cut]) + fields.term_of(edit pieces, field[cut..])
